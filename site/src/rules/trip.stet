@@ -1,0 +1,55 @@
+// A courier's report of a trip, and what it means for the signals' timing to explain it.
+import ./signal { Beat, Street, Wait, beat_at, wait_for_green }
+
+// A courier who says nothing about a junction may still have waited there.
+pub type Complaint = nothing | stopped | waited(beats: Wait)
+
+// A junction on a route. The signal that counts is the one for the street that leads into it.
+pub data Stop { junction: Size, street: Street, complaint: Complaint = :nothing }
+
+// A trip begins one block before its first stop, and ends one block after its last.
+pub data Trip { departure: Size, arrival: Int, stops: List<Stop> }
+
+pub fn Complaint.allows(self, wait: Wait) -> Bool {
+  match self {
+    :nothing => true
+    :stopped => wait > 0
+    :waited(beats) => wait == beats
+  }
+}
+
+pub fn Trip.is_within(self, junction_count: Int) -> Bool {
+  @stops.all(stop => stop.junction < junction_count)
+}
+
+// When the courier gets to stop number `index`, if each junction starts on its beat in `timing`.
+// The index after the last stop is the destination. No other courier comes into it.
+pub fn Trip.time_at(self, index: Size, timing: [Beat]) -> Int {
+  require index <= @stops.size and @is_within(timing.size)
+  claim @departure + 1 + index <= result <= @departure + 1 + 4 * index
+
+  if index == 0 { return @departure + 1 }
+  stop = @stops[index - 1]
+  reached = @time_at(index - 1, timing)
+  reached + wait_for_green(timing[stop.junction], stop.street, beat_at(reached)) + 1
+}
+
+pub fn Trip.wait_at(self, index: Size, timing: [Beat]) -> Wait {
+  require index < @stops.size and @is_within(timing.size)
+
+  // After the wait, the next block takes one beat.
+  claim @time_at(index + 1, timing) == @time_at(index, timing) + result + 1
+
+  stop = @stops[index]
+  wait_for_green(timing[stop.junction], stop.street, beat_at(@time_at(index, timing)))
+}
+
+// Whether the courier would arrive as reported, with cause for every complaint.
+pub fn Trip.fits(self, timing: [Beat]) -> Bool {
+  if not @is_within(timing.size) { return false }
+  for index, stop in @stops {
+    if not stop.complaint.allows(@wait_at(index, timing)) { return false }
+  }
+
+  @time_at(@stops.size, timing) == @arrival
+}
