@@ -8,6 +8,7 @@ pub type Beat = Int where 0 <= it < cycle
 pub type Wait = Int where 0 <= it <= half_cycle
 
 pub const all_beats: List<Beat> = [0, 1, 2, 3, 4, 5]
+pub const all_waits: List<Wait> = [0, 1, 2, 3]
 
 pub table Street | label: Str {
   east_west      | "east–west"

@@ -8,7 +8,7 @@ pub type Complaint = nothing | stopped | waited(beats: Wait)
 pub data Stop { junction: Size, street: Street, complaint: Complaint = :nothing }
 
 // A trip begins one block before its first stop, and ends one block after its last.
-pub data Trip { departure: Size, arrival: Int, stops: List<Stop> }
+pub data Trip { departure: Size, arrival: Size, stops: List<Stop> }
 
 pub fn Complaint.allows(self, wait: Wait) -> Bool {
   match self {
