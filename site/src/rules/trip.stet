@@ -7,8 +7,15 @@ pub type Complaint = nothing | stopped | waited(beats: Wait)
 // A junction on a route. The signal that counts is the one for the street that leads into it.
 pub data Stop { junction: Size, street: Street, complaint: Complaint = :nothing }
 
-// A trip begins one block before its first stop, and ends one block after its last.
-pub data Trip { departure: Size, arrival: Size, stops: List<Stop> }
+// A trip begins at a shop one block before its first stop, and ends at another, one block after its
+// last.
+pub data Trip {
+  departure: Size,
+  arrival: Size,
+  stops: List<Stop>,
+  origin: Size = 0,
+  destination: Size = 0,
+}
 
 pub fn Complaint.allows(self, wait: Wait) -> Bool {
   match self {
