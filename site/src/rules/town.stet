@@ -50,16 +50,19 @@ pub fn District.random_route(self, edit rng: Rng) -> Route {
   }
 }
 
-// This is none if the walk goes on too long, or into a corner.
+// This is none if the walk goes on too long, gets boxed in or only goes next door.
 fn District.wander(self, edit rng: Rng) -> Route? {
   (shops, junctions) = (@shops(), @junctions())
+  places = junctions + shops
   origin = rng.below(shops.size)
   var walked: List<Spot> = [shops[origin]], stops = List<Stop>()
   while stops.size <= @most_stops {
     here = walked[stops.size]
-    places = if stops.is_empty() { junctions } else { junctions + shops }
     next = try rng.choice(places.filter(spot => spot.is_beside(here) and not walked.has(spot)))
-    if shops.find(next) is some(destination) { return Route { origin, stops, destination } }
+    if shops.find(next) is some(destination) {
+      return if stops.is_empty() { none } else { Route { origin, stops, destination } }
+    }
+
     street: Street = if next.row == here.row { :east_west } else { :north_south }
     stops.push(Stop { junction: try junctions.find(next), street })
     walked.push(next)

@@ -1,0 +1,112 @@
+// Makes a puzzle: a hidden timing, and enough trips to deduce it.
+import random { Rng }
+import ./deduce { count_open, leaves_open, narrow, settle }
+import ./signal { Beat, Wait, all_beats, cycle }
+import ./town { District, Route }
+import ./trip { Complaint, Trip }
+
+// Everyone sets off within two cycles, so that they're on the streets together.
+const departure_span = 2 * cycle
+const auditions = 4
+const chance_of_exact_complaint = 0.6
+
+pub type Puzzle {
+  pub readonly district: District,
+  pub readonly trips: List<Trip>,
+  pub readonly solution: List<Beat>,
+}
+  claim @solution.size == @district.junction_count()
+  // Every courier tells the truth.
+  claim explains(@solution, @trips)
+  // No other timing explains them all.
+  claim every timing: List<Beat> {
+    if timing.size == @solution.size and explains(timing, @trips) { timing == @solution }
+  }
+
+pub fn explains(timing: [Beat], trips: [Trip]) -> Bool { trips.all(trip => trip.fits(timing)) }
+
+// A district and a number always give the same puzzle. Saved games and links depend on that.
+pub fn Puzzle.new(district: District, number: Int) -> Puzzle {
+  var rng = random.stream(number, Int(district))
+  solution: List<Beat> = List.filled_by(district.junction_count(), _ => rng.below(cycle))
+  var trips = List<Trip>(), options = List.filled(solution.size, all_beats)
+  while not options.all(starts => starts.size == 1) {
+    invariant options.size == solution.size and explains(solution, trips)
+    invariant every timing: List<Beat> {
+      if timing.size == solution.size and explains(timing, trips) { leaves_open(options, timing) }
+    }
+
+    trip = telling_trip(district, solution, options, edit rng) else continue
+
+    // The order of the reports mustn't give away the order in which to read them.
+    trips.insert(rng.below(trips.size + 1), trip)
+    settle(trips, edit options)
+  }
+
+  prove leaves_open(options, solution)
+  Puzzle { district, trips, solution }
+}
+
+// Of a few random trips, the one that rules out the most. It's none if they rule out nothing.
+fn telling_trip(
+  district: District,
+  solution: [Beat],
+  options: [List<Beat>],
+  edit rng: Rng,
+) -> Trip? {
+  claim if result is some(trip) { trip.fits(solution) }
+
+  var best: Trip? = none, fewest_left = count_open(options)
+  for _ in 0..auditions {
+    trip = random_trip(district, solution, edit rng)
+
+    // A trip past a single light leaves little to deduce, so only beginners get them.
+    if trip.stops.size == 1 and district != :village { continue }
+    var left: List<List<Beat>> = copy options
+    narrow(trip, edit left)
+    if count_open(left) < fewest_left { (best, fewest_left) = (trip, count_open(left)) }
+  }
+
+  best
+}
+
+fn random_trip(district: District, solution: [Beat], edit rng: Rng) -> Trip {
+  claim result.fits(solution)
+
+  Route { origin, stops, destination } = district.random_route(edit rng)
+  silent = Trip { departure: rng.below(departure_span), arrival: 0, stops, origin, destination }
+  var trip = Trip { ..silent, arrival: silent.time_at(stops.size, solution) }
+  for index in 0..stops.size {
+    invariant is_same_ride(trip, silent) and trip.arrival == silent.time_at(stops.size, solution)
+    invariant every at in 0..stops.size {
+      trip.stops[at].complaint.allows(silent.wait_at(at, solution))
+    }
+
+    trip.stops[index].complaint =
+      grumble(silent.wait_at(index, solution), district.candor, edit rng)
+  }
+
+  proof complaints_take_no_time(trip, silent, solution, stops.size)
+  trip
+}
+
+fn grumble(wait: Wait, candor: F64, edit rng: Rng) -> Complaint {
+  claim result.allows(wait)
+
+  if wait == 0 or not rng.chance(candor) { return :nothing }
+  if rng.chance(chance_of_exact_complaint) { :waited(wait) } else { :stopped }
+}
+
+spec fn is_same_ride(a: Trip, b: Trip) -> Bool {
+  a.departure == b.departure and a.stops.size == b.stops.size and every at in 0..a.stops.size {
+    a.stops[at].junction == b.stops[at].junction and a.stops[at].street == b.stops[at].street
+  }
+}
+
+proof fn complaints_take_no_time(a: Trip, b: Trip, timing: [Beat], last: Size) {
+  require is_same_ride(a, b) and b.is_within(timing.size) and last <= a.stops.size
+  claim a.is_within(timing.size)
+  claim every at in 0..=last { a.time_at(at, timing) == b.time_at(at, timing) }
+
+  if last > 0 { complaints_take_no_time(a, b, timing, last - 1) }
+}
