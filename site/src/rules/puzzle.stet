@@ -47,6 +47,13 @@ pub fn Puzzle.new(district: District, number: Int) -> Puzzle {
   Puzzle { district, trips, solution }
 }
 
+pub fn Puzzle.is_solved_by(self, answers: List<Beat>) -> Bool {
+  // The player wins by explaining every trip, and no answer that does so is turned away.
+  claim result == (answers.size == @district.junction_count() and explains(answers, @trips))
+
+  answers == @solution
+}
+
 // Of a few random trips, the one that rules out the most. It's none if they rule out nothing.
 fn telling_trip(
   district: District,

@@ -1,0 +1,48 @@
+// What the player has written at one junction.
+import json { Json }
+import ./signal { Beat, all_beats }
+
+// A beat that's filled in hides the crossings-out and keeps them, so a guess can be taken back.
+pub type Note { filled: Beat? = none, crossed_out: List<Beat> = [] }
+  claim any beat in all_beats { not @crossed_out.has(beat) }
+
+pub Note is Json
+
+pub type Mark = fill(Beat) | toggle_fill(Beat) | toggle_cross(Beat) | clear
+
+pub fn Note.new() -> Note { Note {} }
+
+pub fn Note.options(self) -> List<Beat> {
+  claim not result.is_empty()
+
+  if @filled is some(beat) { [beat] } else { all_beats.filter(beat => not @crossed_out.has(beat)) }
+}
+
+// Crossing out five beats is as good as filling in the sixth.
+pub fn Note.answer(self) -> Beat? {
+  if @options() is [only] { only } else { none }
+}
+
+pub fn Note.is_crossed_out(self, beat: Beat) -> Bool { @crossed_out.has(beat) and @filled != beat }
+
+pub fn Note.can_cross_out(self, beat: Beat) -> Bool {
+  all_beats.any(other => other != beat and not @crossed_out.has(other))
+}
+
+pub fn Note.apply(edit self, mark: Mark) {
+  claim if mark is :fill(beat) { @answer() == beat }
+
+  match mark {
+    :toggle_fill(beat) if @filled == beat => @filled = none
+    :fill(beat) | :toggle_fill(beat) => @filled = beat
+    :toggle_cross(beat) if @is_crossed_out(beat) => @crossed_out.retain(other => other != beat)
+    :toggle_cross(beat) => @cross_out(beat)
+    :clear => self = Note()
+  }
+}
+
+fn Note.cross_out(edit self, beat: Beat) {
+  if not @can_cross_out(beat) { return }
+  if @filled == beat { @filled = none }
+  if not @crossed_out.has(beat) { @crossed_out.push(beat) }
+}
