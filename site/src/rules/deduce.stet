@@ -7,7 +7,7 @@ pub spec fn leaves_open(options: [List<Beat>], timing: [Beat]) -> Bool {
   options.size == timing.size and every at in 0..timing.size { options[at].has(timing[at]) }
 }
 
-fn can_wait(stop: Stop, starts: [Beat], now: Beat, wait: Wait) -> Bool {
+pub fn can_wait(stop: Stop, starts: [Beat], now: Beat, wait: Wait) -> Bool {
   stop.complaint.allows(wait)
     and starts.any(start => wait_for_green(start, stop.street, now) == wait)
 }
@@ -63,7 +63,7 @@ pub fn is_possible(trip: Trip, options: [List<Beat>]) -> Bool {
   can_ride(trip, options, 0, trip.departure + 1, trip.stops.size, trip.arrival)
 }
 
-pub fn supposing(take options: List<List<Beat>>, junction: Size, start: Beat) -> List<List<Beat>> {
+fn supposing(take options: List<List<Beat>>, junction: Size, start: Beat) -> List<List<Beat>> {
   options[junction] = [start]
   options
 }

@@ -1,6 +1,6 @@
 // How early and how late a courier could be at each point of a trip. The diagram draws this.
-import ./deduce { can_ride, finds_real_ride, leaves_open }
-import ./signal { Beat, half_cycle }
+import ./deduce { can_ride, can_wait, finds_real_ride, leaves_open }
+import ./signal { Beat, all_waits, beat_at, half_cycle }
 import ./trip { Stop, Trip }
 
 // For each stop and then the destination, the times at which the courier might get there.
@@ -52,6 +52,23 @@ pub proof fn shows_real_ride(trip: Trip, options: [List<Beat>], timing: [Beat], 
 
   finds_real_ride(trip, options, timing, 0, index)
   finds_real_ride(trip, options, timing, index, trip.stops.size)
+}
+
+pub data Passage { reached: Int, left: Int }
+
+// Each way that the courier could have got through one stop, and still be telling the truth.
+pub fn passages(trip: Trip, options: [List<Beat>], index: Size) -> List<Passage> {
+  stop = trip.stops[index]
+  onward = reported_times(trip, options, index + 1)
+  var found = List<Passage>()
+  for reached in reported_times(trip, options, index) {
+    for wait in all_waits {
+      if not can_wait(stop, options[stop.junction], beat_at(reached), wait) { continue }
+      if onward.has(reached + wait + 1) { found.push(Passage { reached, left: reached + wait }) }
+    }
+  }
+
+  found
 }
 
 // How many blocks a courier has covered at `time`, who gets to each stop as in `schedule`.

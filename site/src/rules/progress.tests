@@ -16,6 +16,15 @@ test "the progress has just the times that some timing gives" (sample: Sample) {
   expect progress_of(rides.filter(ride => ride.is_as_reported)) == by_report(trip, options)
 }
 
+test "the passages are just those of the rides that match the report" (sample: Sample) {
+  (trip, options) = (sample.trip(), sample.options())
+  rides = every_ride(trip, options).filter(ride => ride.is_as_reported)
+  for at in 0..3 {
+    expected = rides.map(ride => Passage { reached: ride.times[at], left: ride.times[at + 1] - 1 })
+    expect Set.of(passages(trip, options, at)) == Set.of(expected)
+  }
+}
+
 test "the earliest and the latest are the two edges" {
   progress = Progress { times: [[1], [2, 4, 5], [6]] }
   expect progress.earliest() == [1, 2, 6]

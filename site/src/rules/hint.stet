@@ -1,0 +1,89 @@
+// Finds the trip that rules out a timing. A mistake comes first, since nothing sound follows from
+// it.
+import ./deduce { rules_out }
+import ./note { Mark, Note }
+import ./progress { Passage, passages }
+import ./puzzle { Puzzle }
+import ./signal { Beat, all_beats }
+
+pub data Deduction {
+  trip: Size,
+  stop: Size,
+  ruled_out: List<Beat>,
+  left: List<Beat>,
+  passages: List<Passage>,
+}
+
+// `is_evident` is false if the trip only refutes the beat once more of its route is known.
+pub data Refutation { trip: Size, beat: Beat, is_evident: Bool }
+
+pub type Advice = deduce(Deduction) | refute(Refutation) | restore
+pub data Hint { junction: Size, advice: Advice }
+
+pub fn Hint.trip(self) -> Size? {
+  match @advice {
+    :deduce(deduction) => deduction.trip
+    :refute(refutation) => refutation.trip
+    :restore => none
+  }
+}
+
+// What to write at the junction, to follow the hint.
+pub fn Hint.marks(self, note: Note) -> List<Mark> {
+  match @advice {
+    :deduce(deduction) => deduction.ruled_out.map(beat => Mark.toggle_cross(beat))
+    :refute(refutation) if note.can_cross_out(refutation.beat) => [:toggle_cross(refutation.beat)]
+    else => [:clear]
+  }
+}
+
+pub fn find(puzzle: Puzzle, options: [List<Beat>]) -> Hint? {
+  mistakes = indexes(options.size).filter(at => not options[at].has(puzzle.solution[at]))
+  if mistakes.is_empty() { return easiest_deduction(puzzle, options) }
+  corrections =
+    mistakes.map(junction => Hint { junction, advice: correct(puzzle, options, junction) })
+  corrections.min_by(hint => not (hint.advice is :refute(refutation) and refutation.is_evident))
+}
+
+fn correct(puzzle: Puzzle, options: [List<Beat>], junction: Size) -> Advice {
+  [beat] = options[junction] else return :restore
+
+  // The player's other mistakes are set aside, so that the hint doesn't rest on them.
+  sound: List<List<Beat>> = indexes(options.size)
+    .map(at => if options[at].has(puzzle.solution[at]) { options[at] } else { all_beats })
+  if refuting_trip(puzzle, sound, junction, beat) is some(trip) {
+    return :refute(Refutation { trip, beat, is_evident: true })
+  }
+
+  known = puzzle.solution.map(start => List.filled(1, start))
+  trip = refuting_trip(puzzle, known, junction, beat) else panic("a puzzle has only one solution")
+  :refute(Refutation { trip, beat, is_evident: false })
+}
+
+fn refuting_trip(puzzle: Puzzle, options: [List<Beat>], junction: Size, beat: Beat) -> Size? {
+  puzzle.trips.find_where(trip => rules_out(trip, options, junction, beat))
+}
+
+// The easiest has the fewest cases to think through, and then leaves the fewest beats.
+fn easiest_deduction(puzzle: Puzzle, options: [List<Beat>]) -> Hint? {
+  deductions = indexes(puzzle.trips.size).flat_map(
+    trip => indexes(puzzle.trips[trip].stops.size)
+      .filter_map(stop => deduce_at(puzzle, options, trip, stop))
+  )
+  easiest = try deductions.min_by(it => (it.passages.size, it.left.size, it.stop))
+  Hint {
+    junction: puzzle.trips[easiest.trip].stops[easiest.stop].junction,
+    advice: :deduce(easiest),
+  }
+}
+
+fn deduce_at(puzzle: Puzzle, options: [List<Beat>], trip: Size, stop: Size) -> Deduction? {
+  report = puzzle.trips[trip]
+  junction = report.stops[stop].junction
+  ruled_out = options[junction].filter(beat => rules_out(report, options, junction, beat))
+  if ruled_out.is_empty() { return none }
+  left = options[junction].filter(beat => not ruled_out.has(beat))
+  Deduction { trip, stop, ruled_out, left, passages: passages(report, options, stop) }
+}
+
+fn indexes(count: Size) -> List<Size> { List.filled_by(count, index => index) }
