@@ -1,0 +1,26 @@
+// The page opens on the Market's first puzzle, whose solution is:
+//
+//     A 1    B 4    C 5
+//     D 0    E 3    F 4
+import test_tabs { BrowserTab, css }
+
+pub fn fill(tab: BrowserTab, junction: Str, beat: Int) {
+  tab.click("Junction {junction}")
+  tab.click("Start on {beat}")
+}
+
+pub fn note_at(tab: BrowserTab, junction: Str) -> Text? {
+  tab.attribute(css("[aria-label='Junction {junction}']"), "aria-description")
+}
+
+pub fn color_at(tab: BrowserTab, canvas: Str, x: F64, y: F64) -> Text {
+  color = tab.color_at(css(canvas), x, y)
+  "#{color.r.hex(2)}{color.g.hex(2)}{color.b.hex(2)}"
+}
+
+// The map is 600 units across. The Market's streets are at x = 167, 300 and 433, and at y = 211
+// and 389.
+pub fn map_color(tab: BrowserTab, x: F64, y: F64) -> Text {
+  scale = tab.bounding_box(css("#streets")).width / 600.0
+  color_at(tab, "#streets", x * scale, y * scale)
+}

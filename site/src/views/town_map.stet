@@ -1,0 +1,52 @@
+// The map. The scenery has a canvas of its own, under the one that changes, and each junction has
+// an unseen button on top.
+import browser
+import ../draw/city
+import ../draw/dial
+import ../draw/plan
+import ../game
+import ../names
+import ../rules/signal { Beat, cycle }
+import ./surface { surface }
+
+pub view TownMap() {
+  live scenery = surface()
+  live streets = surface()
+
+  task paint_scenery {
+    restart on @scenery.size, game.puzzle.district
+
+    pen = @scenery.fresh_pen(plan.side) else return
+    city.draw(pen, game.puzzle.district, 1)
+  }
+
+  task paint_streets {
+    restart on @streets.size, game.options, game.junction
+
+    pen = @streets.fresh_pen(plan.side) else return
+    for at, center in plan.junction_points(game.puzzle.district) {
+      dial.draw(pen, center, names.junction(at), game.options[at], at == game.junction)
+    }
+  }
+
+  <div class="map" role="group" aria-label="Map">
+    <canvas aria-hidden="true" on.mount={@scenery.attach(element)}></canvas>
+    <canvas id="streets" aria-hidden="true" on.mount={@streets.attach(element)}></canvas>
+    for at, center in plan.junction_points(game.puzzle.district) key at {
+      <button
+        class="plain"
+        id="junction-{at}"
+        aria-label="Junction {names.junction(at)}"
+        aria-description={describe(game.options[at])}
+        aria-pressed={at == game.junction}
+        style.left="{100.0 * center.x / plan.side}%"
+        style.top="{100.0 * center.y / plan.side}%"
+        on.click={game.select_junction(at)}
+      ></button>
+    }
+  </div>
+}
+
+fn describe(starts: [Beat]) -> Text {
+  if starts.size == cycle { "Unknown" } else { "Starts on {names.series(starts, "or")}" }
+}
