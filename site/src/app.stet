@@ -1,11 +1,15 @@
 import ./views/keypad { Keypad }
+import ./views/reports { Reports }
+import ./views/study { Study }
 import ./views/town_map { TownMap }
 
 view Page() {
   <div class="dark page">
     <h1>"The Couriers’ Red Lights"</h1>
     <main>
+      <Reports/>
       <div class="town"><TownMap/><Keypad/></div>
+      <div class="desk"><Study/></div>
     </main>
   </div>
 }

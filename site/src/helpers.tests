@@ -9,6 +9,8 @@ pub fn fill(tab: BrowserTab, junction: Str, beat: Int) {
   tab.click("Start on {beat}")
 }
 
+pub fn pick(tab: BrowserTab, courier: Str) { tab.click(css(".report strong", text: courier)) }
+
 pub fn note_at(tab: BrowserTab, junction: Str) -> Text? {
   tab.attribute(css("[aria-label='Junction {junction}']"), "aria-description")
 }

@@ -10,6 +10,13 @@ pub const shops: List<Shop> = [
   ("locksmith", "🔑"), ("aquarium", "🐠"), ("tailor", "🧵"), ("cake shop", "🍰"),
 ].map(((name, sign)) => Shop { name, sign })
 
+const couriers: List<Text> = [
+  "Rosa", "Theo", "Uma", "Wen", "Yara", "Zeke", "Sami", "Vera", "Quinn", "Tariq", "Ravi", "Suki",
+  "Willa", "Yusuf", "Zora", "Ximena", "Rafa", "Tove", "Vik", "Ulla", "Sol", "Remy", "Tess", "Wyn",
+]
+
+pub fn courier(index: Size) -> Text { couriers.get(index) else "Courier {index + 1}" }
+
 pub fn junction(index: Size) -> Text { "ABCDEFGHIJKLMNOP"[index..index + 1] }
 
 // Lists numbers as a sentence would, as in "0, 2 or 5".

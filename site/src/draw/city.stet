@@ -53,7 +53,7 @@ fn block(district: District, column: Int, row: Int) -> Lot {
 
 fn draw_block(pen: Pen, lot: Lot, edit rng: Rng) {
   lot.paint(pen, pavement, 9.0)
-  if rng.chance(0.16) { return draw_park(pen, lot.inset(4.0), edit rng) }
+  if rng.chance(0.12) { return draw_park(pen, lot.inset(4.0), edit rng) }
   lot.inset(4.0).paint(pen, "#1a2236", 6.0)
   draw_buildings(pen, lot.inset(5.0), edit rng)
 }
@@ -118,6 +118,6 @@ fn draw_crosswalks(pen: Pen, center: Point) {
 
 fn draw_shop(pen: Pen, center: Point, sign: Str) {
   pen.glow(center, 46.0, colors.amber, 0.16)
-  pen.disc(center, 19.0, colors.raised)
+  pen.disc(center, plan.shop_radius, colors.raised)
   pen.text(sign, center, 21.0, colors.ink, weight: 400)
 }

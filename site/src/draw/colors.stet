@@ -10,6 +10,13 @@ pub const amber = "#ffc857"
 pub const red = "#ff5a5f"
 pub const green = "#3ddc97"
 
+// None of these is a signal's red or green.
+const couriers: List<Literal> = [
+  "#6cc5ff", "#c9a2ff", "#ff9ed2", "#ffab70", "#7be8f0", "#9fb0ff", "#f1e9a0", "#e8b9a8",
+]
+
+pub fn courier(index: Size) -> Literal { couriers[index % couriers.size] }
+
 // `color` is written as #rrggbb.
 pub fn faded(color: Str, opacity: F64) -> Text {
   "{color}{(opacity * 255.0).to_int_clamped(0, 255).hex(2)}"

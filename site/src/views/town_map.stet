@@ -2,8 +2,10 @@
 // an unseen button on top.
 import browser
 import ../draw/city
+import ../draw/colors
 import ../draw/dial
 import ../draw/plan
+import ../draw/route
 import ../game
 import ../names
 import ../rules/signal { Beat, cycle }
@@ -21,12 +23,16 @@ pub view TownMap() {
   }
 
   task paint_streets {
-    restart on @streets.size, game.options, game.junction
+    restart on @streets.size, game.options, game.junction, game.trip, game.courier
 
     pen = @streets.fresh_pen(plan.side) else return
-    for at, center in plan.junction_points(game.puzzle.district) {
+    (district, color) = (game.puzzle.district, colors.courier(game.courier))
+    route.draw(pen, district, game.trip, color)
+    for at, center in plan.junction_points(district) {
       dial.draw(pen, center, names.junction(at), game.options[at], at == game.junction)
     }
+
+    route.draw_labels(pen, district, game.trip, color)
   }
 
   <div class="map" role="group" aria-label="Map">

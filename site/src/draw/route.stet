@@ -1,0 +1,57 @@
+// The selected courier's route, on the map.
+import ../rules/town { District }
+import ../rules/trip { Complaint, Trip }
+import ./colors
+import ./dial
+import ./pen { Pen }
+import ./plan
+import ./point { Point }
+
+pub fn draw(pen: Pen, district: District, trip: Trip, color: Str) {
+  var points = plan.route_points(district, trip)
+  last = points.size - 1
+  for (end, neighbor) in [(0, 1), (last, last - 1)] {
+    pen.ring(points[end], plan.shop_radius + 1.0, color, 3.0)
+    points[end] = points[end].toward(points[neighbor], plan.shop_radius + 4.0)
+  }
+
+  pen.line(points, colors.faded(color, 0.14), width: 20.0)
+  pen.line(points, color, width: 5.0)
+  for at in 0..last { draw_arrow(pen, points[at], points[at + 1], color) }
+}
+
+fn draw_arrow(pen: Pen, from: Point, to: Point, color: Str) {
+  base = from.toward(to, from.distance_to(to) / 2.0 - 6.0)
+  heading = from.heading_to(to)
+  pen.polygon(
+    [
+      base.ahead(heading, 14.0),
+      base.ahead(heading, 0.0, right: 9.0),
+      base.ahead(heading, 0.0, right: -9.0),
+    ],
+    color,
+  )
+}
+
+// These go over the dials.
+pub fn draw_labels(pen: Pen, district: District, trip: Trip, color: Str) {
+  points = plan.route_points(district, trip)
+  pen.tag("out {trip.departure}", beside_shop(points[0]), 13.0, color)
+  pen.tag("in {trip.arrival}", beside_shop(points[points.size - 1]), 13.0, color)
+  for at, stop in trip.stops {
+    label = complaint_label(stop.complaint) else continue
+    pen.tag(label, points[at + 1].moved(dial.radius + 14.0, dial.radius + 4.0), 13.0, colors.red)
+  }
+}
+
+fn beside_shop(shop: Point) -> Point {
+  shop.moved(0.0, if shop.y < plan.side / 2.0 { -23.0 } else { 23.0 })
+}
+
+pub fn complaint_label(complaint: Complaint) -> Text? {
+  match complaint {
+    :nothing => none
+    :stopped => "wait ?"
+    :waited(beats) => "wait {beats}"
+  }
+}

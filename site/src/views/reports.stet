@@ -1,0 +1,60 @@
+// The list of the couriers' reports, from which the player picks one to study.
+import icons { Icon }
+import ../draw/colors
+import ../game
+import ../names
+import ../rules/trip { Trip }
+import ../rules/verdict { Verdict }
+
+pub view Reports() {
+  live explained = game.verdicts.count(verdict => verdict == :explained)
+
+  <section class="panel reports" aria-label="Reports">
+    <header>
+      <h2>"Reports"</h2>
+      <p class="dim" id="tally">"{@explained} of {game.verdicts.size} explained"</p>
+    </header>
+    <ul>
+      for index, trip in game.puzzle.trips key index {
+        <li><Report index={index} trip={trip} verdict={game.verdicts[index]}/></li>
+      }
+    </ul>
+  </section>
+}
+
+view Report(index: Size, trip: Trip, verdict: Verdict) {
+  <button
+    class="plain report"
+    id="report-{index}"
+    aria-pressed={index == game.courier}
+    style.--courier={colors.courier(index)}
+    on.click={game.select_courier(index)}
+  >
+    <strong>{names.courier(index)}</strong>
+    <span class="times">"{trip.departure} → {trip.arrival}"</span>
+    <span class="route">
+      <span>{names.shops[trip.origin].sign}</span>
+      for stop in trip.stops key stop.junction {
+        <span
+          class="stop"
+          class.here={stop.junction == game.junction}
+          class.complaint={stop.complaint != :nothing}
+        >
+          {names.junction(stop.junction)}
+        </span>
+      }
+      <span>{names.shops[trip.destination].sign}</span>
+    </span>
+    match verdict {
+      :open => <span class="mark open" role="img" aria-label="Open">
+        <Icon name={icons.circle_dashed}/>
+      </span>
+      :explained => <span class="mark explained" role="img" aria-label="Explained">
+        <Icon name={icons.circle_check}/>
+      </span>
+      :clash(_) => <span class="mark clash" role="img" aria-label="Contradicted">
+        <Icon name={icons.octagon_x}/>
+      </span>
+    }
+  </button>
+}

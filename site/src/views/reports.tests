@@ -1,0 +1,39 @@
+import test_tabs { css, open_tab }
+import ../helpers { fill, map_color, pick }
+
+with test_tabs
+
+test "each report gives its times, its route and where the courier complained" {
+  tab = open_tab("/")
+  expect tab.texts(css(".times")) == ["1 → 5", "4 → 15", "0 → 6", "2 → 8", "0 → 3", "6 → 14"]
+  expect tab.texts(css("#report-5 .stop")) == ["D", "E", "B"]
+  expect tab.texts(css("#report-5 .complaint")) == ["D", "B"]
+  pick(tab, "Zeke")
+  expect tab.has_text(css(".itinerary"), "Left the toy shop at 6, reached the florist at 14.")
+  expect tab.texts(css("q"))
+    == ["I sat at D for 2 whole beats! Red at B, of course. I didn’t count how long."]
+  expect tab.is_visible("4 blocks, so 4 beats of waiting")
+}
+
+test "the map has just the selected courier's route" {
+  tab = open_tab("/")
+  expect map_color(tab, 167.0, 280.0) == colors.courier(0)
+  pick(tab, "Yara")
+  expect map_color(tab, 167.0, 280.0) == "#000000"
+  expect map_color(tab, 433.0, 280.0) == colors.courier(4)
+}
+
+test "a report is marked as the notes explain it or contradict it" {
+  tab = open_tab("/")
+  pick(tab, "Yara")
+  fill(tab, "C", 5)
+  expect tab.is_visible("Yara’s trip is still possible.")
+  fill(tab, "F", 4)
+  expect tab.texts(css("#tally")) == ["1 of 6 explained"]
+  expect tab.texts(css(".report:has(.explained) strong")) == ["Yara"]
+
+  // Yara gets to F at 2, and north–south would then be red until 5.
+  fill(tab, "F", 2)
+  expect tab.is_visible("Too late: Yara couldn’t arrive until 6, but did at 3.")
+  expect tab.texts(css(".report:has(.clash) strong")) == ["Yara"]
+}

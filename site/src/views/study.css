@@ -1,0 +1,15 @@
+.study { display: flex; flex-direction: column; gap: 0.3rem }
+
+header { display: flex; flex-wrap: wrap; justify-content: space-between; align-items: baseline; gap: 0 1rem }
+
+.reckoning { padding: 0.1rem 0.7rem; border-radius: 1rem; background: var(--raised); font-size: 0.85rem }
+.itinerary { min-height: 2lh }
+q { color: #ffb0b3; font-style: italic }
+
+.verdict { color: var(--dim); font-weight: 600 }
+.verdict.explained { color: var(--green) }
+.verdict.clash { color: var(--red) }
+
+@media (width < 66rem) {
+  .verdict { min-height: 2lh }
+}

@@ -1,0 +1,30 @@
+// The selected courier's report in full.
+import ../draw/colors
+import ../game
+import ../names
+import ../words
+
+pub view Study() {
+  live name = names.courier(game.courier)
+  live verdict = game.verdicts[game.courier]
+  live complaints = game.trip.stops.filter_map(words.complaint)
+
+  <section class="panel study" aria-label="Selected trip">
+    <header>
+      <h2 style.color={colors.courier(game.courier)}>"{@name}’s trip"</h2>
+      <p class="reckoning">{words.reckoning(game.trip)}</p>
+    </header>
+    <p class="itinerary">
+      {words.itinerary(game.trip)}
+      if not @complaints.is_empty() { " " <q>{@complaints.join(" ")}</q> }
+    </p>
+    <p
+      class="verdict"
+      role="status"
+      class.explained={@verdict == :explained}
+      class.clash={@verdict is :clash(_)}
+    >
+      {words.verdict(@verdict, game.trip, @name)}
+    </p>
+  </section>
+}

@@ -1,0 +1,40 @@
+// The sentences in which the page tells of trips.
+import ./names
+import ./rules/trip { Stop, Trip }
+import ./rules/verdict { Verdict }
+
+pub fn itinerary(trip: Trip) -> Text {
+  (origin, destination) = (names.shops[trip.origin].name, names.shops[trip.destination].name)
+  "Left the {origin} at {trip.departure}, reached the {destination} at {trip.arrival}."
+}
+
+pub fn reckoning(trip: Trip) -> Text {
+  blocks = trip.stops.size + 1
+  waiting = trip.arrival - trip.departure - blocks
+  lost = if waiting == 0 { "no waiting" } else { "{waiting.with_noun("beat", "beats")} of waiting" }
+  "{blocks} blocks, so {lost}"
+}
+
+pub fn complaint(stop: Stop) -> Text? {
+  junction = names.junction(stop.junction)
+  match stop.complaint {
+    :nothing => none
+    :stopped => "Red at {junction}, of course. I didn’t count how long."
+    :waited(1) => "I lost one beat at {junction}."
+    :waited(beats) => "I sat at {junction} for {beats} whole beats!"
+  }
+}
+
+pub fn verdict(outcome: Verdict, trip: Trip, courier: Str) -> Text {
+  match outcome {
+    :open => "{courier}’s trip is still possible."
+    :explained => "Your timings explain {courier}’s trip."
+    :clash(:too_early(latest)) =>
+      "Too early: {courier} would arrive by {latest}, not at {trip.arrival}."
+    :clash(:too_late(earliest)) =>
+      "Too late: {courier} couldn’t arrive until {earliest}, but did at {trip.arrival}."
+    :clash(:complaint(stop)) =>
+      "That doesn’t match {courier}’s complaint about {names.junction(trip.stops[stop].junction)}."
+    :clash(:mismatch) => "{courier} couldn’t ride as reported and arrive at just {trip.arrival}."
+  }
+}
