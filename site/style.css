@@ -17,7 +17,7 @@
   --green: #3ddc97;
 }
 
-body { background: var(--night); color: var(--ink) }
+html, body { background: var(--night); color: var(--ink) }
 
 .panel { background: var(--panel); border-radius: 14px; padding: 0.75rem 1rem }
 .panel h2 { font-size: 1.15rem; margin: 0 }

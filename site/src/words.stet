@@ -1,5 +1,7 @@
 // The sentences in which the page tells of trips.
 import ./names
+import ./rules/progress
+import ./rules/signal { Beat }
 import ./rules/trip { Stop, Trip }
 import ./rules/verdict { Verdict }
 
@@ -37,4 +39,22 @@ pub fn verdict(outcome: Verdict, trip: Trip, courier: Str) -> Text {
       "That doesn’t match {courier}’s complaint about {names.junction(trip.stops[stop].junction)}."
     :clash(:mismatch) => "{courier} couldn’t ride as reported and arrive at just {trip.arrival}."
   }
+}
+
+// The diagram, for someone who can't see it.
+pub fn windows(trip: Trip, options: [List<Beat>]) -> Text {
+  band = progress.by_report(trip, options) else return "No ride matches the report."
+  (earliest, latest) = (band.earliest(), band.latest())
+  var parts = List<Text>()
+  for at, stop in trip.stops {
+    span = if earliest[at] == latest[at] {
+      "at {latest[at]}"
+    } else {
+      "from {earliest[at]} to {latest[at]}"
+    }
+
+    parts.push("{names.junction(stop.junction)} {span}")
+  }
+
+  "Reaches {parts.join(", ")}."
 }

@@ -34,6 +34,14 @@ pub fn wait_for_green(start: Beat, street: Street, now: Beat) -> Wait {
   if since_green < half_cycle { 0 } else { cycle - since_green }
 }
 
+pub type Light = green | red | unknown
+
+// What a signal shows, if all that's known is that it starts on one of `starts`.
+pub fn light_at(starts: [Beat], street: Street, now: Beat) -> Light {
+  greens = starts.count(start => is_green(start, street, now))
+  if greens == starts.size { :green } else if greens == 0 { :red } else { :unknown }
+}
+
 pub proof fn streets_share_the_cycle(start: Beat, now: Beat) {
   // The two streets are never green together, and never red together.
   claim is_green(start, :east_west, now) != is_green(start, :north_south, now)

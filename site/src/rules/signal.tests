@@ -8,3 +8,8 @@ test "the wait counts down to the green, in every cycle" {
   expect all_beats.map(time => wait_for_green(4, :north_south, beat_at(time + 12)))
     == [1, 0, 0, 0, 3, 2]
 }
+
+test "a light is known where all the remaining starts agree" {
+  lights = all_beats.map(now => light_at([0, 1], :east_west, now))
+  expect lights == [:unknown, :green, :green, :unknown, :red, :red]
+}

@@ -3,6 +3,7 @@ import ../draw/colors
 import ../game
 import ../names
 import ../words
+import ./plot { Plot }
 
 pub view Study() {
   live name = names.courier(game.courier)
@@ -18,6 +19,7 @@ pub view Study() {
       {words.itinerary(game.trip)}
       if not @complaints.is_empty() { " " <q>{@complaints.join(" ")}</q> }
     </p>
+    <Plot/>
     <p
       class="verdict"
       role="status"

@@ -1,0 +1,49 @@
+// Where things are in the diagram, in pixels. Time runs to the right, and distance runs up.
+import ../rules/signal { half_cycle }
+import ../rules/trip { Trip }
+import ./point { Point }
+
+pub const left_margin = 56.0
+const right_margin = 14.0
+const top_margin = 30.0
+const bottom_margin = 48.0
+
+pub data Chart { width: F64, height: F64, first_time: Int, last_time: Int, blocks: Int }
+
+// There's room for the slowest ride that any timing gives, so the scale stays still during play.
+pub fn Chart.new(trip: Trip, width: F64, height: F64) -> Chart {
+  blocks = trip.stops.size + 1
+  slowest = blocks + half_cycle * trip.stops.size
+  Chart {
+    width,
+    height,
+    first_time: trip.departure,
+    last_time: trip.departure + slowest + 1,
+    blocks,
+  }
+}
+
+pub fn Chart.beat_width(self) -> F64 {
+  (@width - left_margin - right_margin) / F64(@last_time - @first_time)
+}
+
+fn Chart.block_height(self) -> F64 { (@height - top_margin - bottom_margin) / F64(@blocks) }
+
+pub fn Chart.between(self, time: F64, distance: F64) -> Point {
+  Point(
+    left_margin + (time - F64(@first_time)) * @beat_width(),
+    @height - bottom_margin - distance * @block_height(),
+  )
+}
+
+pub fn Chart.at(self, time: Int, distance: Int) -> Point { @between(F64(time), F64(distance)) }
+
+// The line of a courier who gets to each stop as in `schedule`. It's level during a wait.
+pub fn Chart.path(self, schedule: [Int]) -> List<Point> {
+  var points = List<Point>()
+  for index, reached in schedule {
+    points.extend([@at(reached - 1, index), @at(reached, index + 1)])
+  }
+
+  points
+}

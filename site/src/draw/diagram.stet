@@ -1,0 +1,117 @@
+// The diagram of distance against time. Each junction is a strip of its signal's colors, and the
+// courier's possible progress climbs through the strips where they're green.
+import ../names
+import ../rules/progress { Progress }
+import ../rules/signal { Beat, beat_at, light_at }
+import ../rules/trip { Stop, Trip }
+import ./chart { Chart }
+import ./colors
+import ./pen { Pen }
+import ./point { Point }
+import ./route
+
+const label_x = 15.0
+
+pub data Subject { trip: Trip, options: List<List<Beat>>, color: Text, selected_junction: Size }
+
+pub fn draw(pen: Pen, chart: Chart, subject: Subject) {
+  Subject { trip, options, color, selected_junction } = subject
+  allowed = progress.by_signals(trip, options)
+  reported = progress.by_report(trip, options)
+
+  draw_grid(pen, chart)
+  pen.polygon(outline(chart, allowed), colors.faded(colors.dim, 0.12))
+  if reported is some(band) { pen.polygon(outline(chart, band), colors.faded(color, 0.22)) }
+  for index, stop in trip.stops {
+    draw_strip(pen, chart, index + 1, stop, options[stop.junction])
+    draw_stop_label(pen, chart, index + 1, stop, stop.junction == selected_junction)
+  }
+
+  draw_rides(pen, chart, reported else allowed, if reported is none { colors.dim } else { color })
+  draw_ends(pen, chart, trip, color, is_met: reported is not none)
+}
+
+fn draw_grid(pen: Pen, chart: Chart) {
+  foot = chart.at(chart.first_time, 0).y
+  pen.text("time", Point(label_x + 4.0, foot + 20.0), 11.0, colors.ink, weight: 400)
+  pen.text("beat", Point(label_x + 4.0, foot + 38.0), 11.0, colors.amber, weight: 400)
+  size = min(chart.beat_width() * 0.6, 12.5)
+  for time in chart.first_time..=chart.last_time {
+    (bottom, top) = (chart.at(time, 0), chart.at(time, chart.blocks))
+    pen.line([bottom, top], if beat_at(time) == 0 { "#46527a" } else { colors.raised })
+    pen.text("{time}", bottom.moved(0.0, 20.0), size, colors.ink, weight: 400)
+    pen.text("{beat_at(time)}", bottom.moved(0.0, 38.0), size, colors.amber)
+  }
+}
+
+fn outline(chart: Chart, band: Progress) -> List<Point> {
+  chart.path(band.earliest()) + chart.path(band.latest()).reversed()
+}
+
+// Red is a thick wall and green a thin line, so that they differ by more than color.
+fn draw_strip(pen: Pen, chart: Chart, distance: Int, stop: Stop, starts: [Beat]) {
+  for time in chart.first_time..chart.last_time {
+    (color, thickness) = match light_at(starts, stop.street, beat_at(time)) {
+      :green => (colors.green, 5.0)
+      :red => (colors.red, 14.0)
+      :unknown => (colors.line, 9.0)
+    }
+
+    corner = chart.at(time, distance).moved(1.0, -thickness / 2.0)
+    pen.box(corner, chart.beat_width() - 2.0, thickness, color, radius: 2.0)
+  }
+}
+
+fn draw_stop_label(pen: Pen, chart: Chart, distance: Int, stop: Stop, is_selected: Bool) {
+  center = Point(label_x, chart.at(chart.first_time, distance).y)
+  pen.disc(center, 13.0, if is_selected { colors.ink } else { colors.night })
+  pen.text(
+    names.junction(stop.junction),
+    center,
+    15.0,
+    if is_selected { colors.night } else { colors.ink },
+  )
+  street = if stop.street == :east_west { "EW" } else { "NS" }
+  pen.text(street, center.moved(26.0, 0.0), 10.0, colors.dim)
+
+  // The rides keep to the left at first and then drift right, so the label takes the other side.
+  label = route.complaint_label(stop.complaint) else return
+  place = if distance <= 2 {
+    chart.at(chart.last_time, distance).moved(-24.0, -19.0)
+  } else {
+    chart.at(chart.first_time, distance).moved(18.0, -19.0)
+  }
+
+  pen.tag(label, place, 11.0, colors.red)
+}
+
+fn draw_rides(pen: Pen, chart: Chart, band: Progress, color: Str) {
+  for index, times in band.times {
+    for time in times {
+      pen.line([chart.at(time - 1, index), chart.at(time, index + 1)], colors.faded(color, 0.55))
+    }
+  }
+
+  (earliest, latest) = (chart.path(band.earliest()), chart.path(band.latest()))
+  pen.line(latest, colors.panel, width: 5.0)
+  pen.line(latest, color, width: 3.0, dashes: [4.0, 7.0])
+  pen.line(earliest, colors.panel, width: 5.0)
+  pen.line(earliest, color, width: 3.0)
+}
+
+fn draw_ends(pen: Pen, chart: Chart, trip: Trip, color: Str, is_met: Bool = true) {
+  (start, finish) = (chart.at(trip.departure, 0), chart.at(trip.arrival, chart.blocks))
+  pen.text(names.shops[trip.origin].sign, Point(label_x, start.y), 18.0, colors.ink, weight: 400)
+  pen.text(
+    names.shops[trip.destination].sign,
+    Point(label_x, finish.y),
+    18.0,
+    colors.ink,
+    weight: 400,
+  )
+  pen.disc(start, 5.0, color)
+
+  flag = if is_met { color } else { colors.red }
+  pen.disc(finish, 6.0, flag)
+  pen.tag("in {trip.arrival}", finish.moved(0.0, -19.0), 12.0, flag)
+}

@@ -1,0 +1,9 @@
+.plot { position: relative; flex: 1; min-height: 16rem }
+
+canvas { position: absolute; inset: 0; width: 100%; height: 100% }
+
+.legend { display: flex; flex-wrap: wrap; gap: 0 1rem; color: var(--dim); font-size: 0.8rem }
+.legend span::before { content: ""; display: inline-block; width: 1.2rem; margin-right: 0.35rem; vertical-align: middle }
+.earliest::before { border-top: 3px solid var(--courier) }
+.latest::before { border-top: 3px dashed var(--courier) }
+.allowed::before { height: 0.7rem; background: #9aa6c330 }

@@ -1,0 +1,57 @@
+import test_tabs { BrowserTab, css, open_tab }
+import ../helpers { color_at, fill, pick }
+
+with test_tabs
+
+// Uma rides four blocks, by E, B and C, from time 0 to 6. The diagram goes on to 14.
+fn place(tab: BrowserTab, time: F64, distance: F64) -> (F64, F64) {
+  box = tab.bounding_box(css("#diagram"))
+  (56.0 + (box.width - 70.0) * time / 14.0, 30.0 + (box.height - 78.0) * (4.0 - distance) / 4.0)
+}
+
+fn color(tab: BrowserTab, time: F64, distance: F64) -> Text {
+  (x, y) = place(tab, time, distance)
+  color_at(tab, "#diagram", x, y)
+}
+
+fn open_uma() -> BrowserTab {
+  tab = open_tab("/")
+  pick(tab, "Uma")
+  tab
+}
+
+fn description(tab: BrowserTab) -> Text? { tab.attribute(css("#diagram"), "aria-description") }
+
+test "the earliest and latest progress close in as signals are filled in" {
+  tab = open_uma()
+  expect description(tab) == "Reaches E at 1, B from 2 to 4, C from 3 to 5."
+  expect color(tab, 1.5, 1.5) == colors.courier(2)
+
+  // The band lies between the edges, and is neither the gray past them nor the bare canvas.
+  expect color(tab, 2.1, 1.4) == color(tab, 3.1, 1.4)
+  expect color(tab, 3.1, 1.4) != color(tab, 4.1, 1.4) and color(tab, 5.5, 1.4) == "#000000"
+
+  // North–south at E is now red until 3, which uses up both of Uma's beats of waiting.
+  fill(tab, "E", 0)
+  expect description(tab) == "Reaches E at 1, B at 4, C at 5."
+  expect color(tab, 3.5, 1.5) == colors.courier(2) and color(tab, 1.5, 1.5) == "#000000"
+}
+
+test "the arrival turns red when the notes can't meet it" {
+  tab = open_uma()
+  expect color(tab, 6.0, 4.0) == colors.courier(2)
+  fill(tab, "E", 1)
+  expect color(tab, 6.0, 4.0) == colors.red and color(tab, 4.5, 1.5) == colors.dim
+  expect description(tab) == "No ride matches the report."
+}
+
+test "a strip has the colors of the street that the courier comes in by" {
+  tab = open_uma()
+  fill(tab, "B", 1)
+  fill(tab, "C", 1)
+  times = [9.5, 10.5, 12.5, 13.5]
+  (red, green) = (colors.red, colors.green)
+  expect times.map(time => color(tab, time, 2.0)) == [red, green, green, red]
+  expect times.map(time => color(tab, time, 3.0)) == [green, red, red, green]
+  expect color(tab, 9.5, 1.0) == colors.line
+}
