@@ -1,6 +1,8 @@
 // The puzzle that's being played, the player's notes on it, and what they've selected.
+import ./rules/deduce { supposing }
 import ./rules/note { Mark, Note }
 import ./rules/puzzle { Puzzle }
+import ./rules/signal { Beat }
 import ./rules/verdict
 
 pub var puzzle = Puzzle(:market, 1)
@@ -12,8 +14,22 @@ pub live options = @notes.map(note => note.options())
 pub live verdicts = @puzzle.trips.map(it => verdict.judge(it, @options))
 pub live trip = @puzzle.trips[@courier]
 
-pub fn select_courier(index: Size) { @courier = index }
+// A beat that the player is trying at the selected junction, and hasn't written down.
+pub var trial: Beat? = none
 
-pub fn select_junction(index: Size) { @junction = index }
+pub live tried_options = if @trial is some(beat) {
+  supposing(@options, @junction, beat)
+} else {
+  @options
+}
 
-pub fn write(mark: Mark) { @notes[@junction].apply(mark) }
+pub fn try_out(beat: Beat?) { @trial = beat }
+
+pub fn select_courier(index: Size) { (@courier, @trial) = (index, none) }
+
+pub fn select_junction(index: Size) { (@junction, @trial) = (index, none) }
+
+pub fn write(mark: Mark) {
+  @trial = none
+  @notes[@junction].apply(mark)
+}

@@ -7,6 +7,7 @@ pub const left_margin = 56.0
 const right_margin = 14.0
 const top_margin = 30.0
 const bottom_margin = 48.0
+const strip_reach = 16.0
 
 pub data Chart { width: F64, height: F64, first_time: Int, last_time: Int, blocks: Int }
 
@@ -37,6 +38,14 @@ pub fn Chart.between(self, time: F64, distance: F64) -> Point {
 }
 
 pub fn Chart.at(self, time: Int, distance: Int) -> Point { @between(F64(time), F64(distance)) }
+
+pub fn Chart.time_at(self, x: F64) -> F64 { F64(@first_time) + (x - left_margin) / @beat_width() }
+
+// The stop whose strip is within a finger's reach of `y`.
+pub fn Chart.stop_at(self, y: F64) -> Size? {
+  distance = ((@at(0, 0).y - y) / @block_height()).round().to_int_clamped(1, @blocks - 1)
+  if (@at(0, distance).y - y).abs() <= strip_reach { distance - 1 } else { none }
+}
 
 // The line of a courier who gets to each stop as in `schedule`. It's level during a wait.
 pub fn Chart.path(self, schedule: [Int]) -> List<Point> {

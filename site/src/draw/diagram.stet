@@ -59,6 +59,10 @@ fn draw_strip(pen: Pen, chart: Chart, distance: Int, stop: Stop, starts: [Beat])
 
     corner = chart.at(time, distance).moved(1.0, -thickness / 2.0)
     pen.box(corner, chart.beat_width() - 2.0, thickness, color, radius: 2.0)
+    if starts == [beat_at(time)] {
+      tip = chart.at(time, distance).moved(0.0, 9.0)
+      pen.polygon([tip, tip.moved(4.5, 7.0), tip.moved(-4.5, 7.0)], colors.amber)
+    }
   }
 }
 

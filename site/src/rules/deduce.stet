@@ -63,7 +63,7 @@ pub fn is_possible(trip: Trip, options: [List<Beat>]) -> Bool {
   can_ride(trip, options, 0, trip.departure + 1, trip.stops.size, trip.arrival)
 }
 
-fn supposing(take options: List<List<Beat>>, junction: Size, start: Beat) -> List<List<Beat>> {
+pub fn supposing(take options: List<List<Beat>>, junction: Size, start: Beat) -> List<List<Beat>> {
   options[junction] = [start]
   options
 }

@@ -34,6 +34,13 @@ pub fn wait_for_green(start: Beat, street: Street, now: Beat) -> Wait {
   if since_green < half_cycle { 0 } else { cycle - since_green }
 }
 
+// The starting beat that turns `street` green on the beat `now`.
+pub fn start_for_green(street: Street, now: Beat) -> Beat {
+  claim is_green(result, street, now) and not is_green(result, street, (now + 5) % 6)
+
+  if street == :east_west { now } else { beat_at(now + half_cycle) }
+}
+
 pub type Light = green | red | unknown
 
 // What a signal shows, if all that's known is that it starts on one of `starts`.

@@ -1,18 +1,20 @@
-// The canvas that has the diagram.
+// The canvas that has the diagram, where the player can slide a signal's strip through time.
 import browser
 import ../draw/chart { Chart }
 import ../draw/colors
 import ../draw/diagram { Subject }
 import ../game
 import ../words
+import ./strip_drag { strip_drag }
 import ./surface { surface }
 
 pub view Plot() {
   live sheet = surface()
   live chart = Chart(game.trip, @sheet.width, @sheet.height)
+  live drag = strip_drag(@chart)
   live subject = Subject {
     trip: game.trip,
-    options: game.options,
+    options: game.tried_options,
     color: colors.courier(game.courier),
     selected_junction: game.junction,
   }
@@ -29,7 +31,12 @@ pub view Plot() {
       id="diagram"
       role="img"
       aria-label="Distance against time"
-      aria-description={words.windows(game.trip, game.options)}
+      aria-description={words.windows(game.trip, game.tried_options)}
+      class.grabbable={@drag.is_over_strip}
+      on.pointerdown={@drag.press(event)}
+      on.pointermove={@drag.move(event)}
+      on.pointerup={@drag.release(event)}
+      on.pointercancel={@drag.cancel()}
       on.mount={@sheet.attach(element)}
     ></canvas>
   </div>
@@ -37,5 +44,6 @@ pub view Plot() {
     <span class="earliest">"earliest"</span>
     <span class="latest">"latest"</span>
     <span class="allowed">"ignoring the report"</span>
+    <span class="start">"start"</span>
   </p>
 }

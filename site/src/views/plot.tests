@@ -1,5 +1,5 @@
 import test_tabs { BrowserTab, css, open_tab }
-import ../helpers { color_at, fill, pick }
+import ../helpers { color_at, fill, note_at, pick }
 
 with test_tabs
 
@@ -54,4 +54,61 @@ test "a strip has the colors of the street that the courier comes in by" {
   expect times.map(time => color(tab, time, 2.0)) == [red, green, green, red]
   expect times.map(time => color(tab, time, 3.0)) == [green, red, red, green]
   expect color(tab, 9.5, 1.0) == colors.line
+}
+
+fn point(tab: BrowserTab, time: F64, distance: F64) {
+  (x, y) = place(tab, time, distance)
+  tab.point_at(css("#diagram"), x, y)
+}
+
+fn press(tab: BrowserTab, time: F64, distance: F64) {
+  point(tab, time, distance)
+  tab.pointer_down()
+}
+
+test "a press on a blank strip turns it green from that time" {
+  tab = open_uma()
+  for distance in [2.0, 3.0] {
+    press(tab, 7.2, distance)
+    tab.pointer_up()
+  }
+
+  expect note_at(tab, "B") == "Starts on 4" and note_at(tab, "C") == "Starts on 1"
+}
+
+test "a strip slides with the pointer, and is written down when it's let go" {
+  tab = open_uma()
+  fill(tab, "E", 1)
+  press(tab, 9.0, 1.0)
+  point(tab, 7.0, 1.6)
+  expect tab.texts(css(".verdict")) == ["Trying 5 at E. Uma’s trip is still possible."]
+  expect note_at(tab, "E") == "Starts on 1"
+  tab.pointer_up()
+  point(tab, 3.0, 1.0)
+  expect note_at(tab, "E") == "Starts on 5"
+  expect tab.texts(css(".verdict")) == ["Uma’s trip is still possible."]
+}
+
+test "a press on a label, a press between strips and a touch that's cut off write nothing" {
+  tab = open_uma()
+  for (time, distance) in [(-1.2, 2.0), (5.0, 1.5)] {
+    press(tab, time, distance)
+    tab.pointer_up()
+  }
+
+  expect tab.texts(css(".keypad h2")) == ["Junction B"]
+  (x, y) = place(tab, 4.0, 1.0)
+  tab.finger_down(css("#diagram"), x, y)
+  tab.cancel_touch()
+  expect note_at(tab, "B") == "Unknown" and note_at(tab, "E") == "Unknown"
+  expect tab.texts(css(".verdict")) == ["Uma’s trip is still possible."]
+}
+
+test "resting the pointer on a beat tries it in the diagram" {
+  tab = open_uma()
+  tab.click("Junction E")
+  tab.hover("Start on 0")
+  expect description(tab) == "Reaches E at 1, B at 4, C at 5." and note_at(tab, "E") == "Unknown"
+  tab.hover("Junction A")
+  expect description(tab) == "Reaches E at 1, B from 2 to 4, C from 3 to 5."
 }

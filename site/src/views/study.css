@@ -6,10 +6,6 @@ header { display: flex; flex-wrap: wrap; justify-content: space-between; align-i
 .itinerary { min-height: 2lh }
 q { color: #ffb0b3; font-style: italic }
 
-.verdict { color: var(--dim); font-weight: 600 }
+.verdict { color: var(--dim); font-weight: 600; min-height: 2lh; align-content: center; line-height: 1.25 }
 .verdict.explained { color: var(--green) }
 .verdict.clash { color: var(--red) }
-
-@media (width < 66rem) {
-  .verdict { min-height: 2lh }
-}

@@ -2,12 +2,13 @@
 import ../draw/colors
 import ../game
 import ../names
+import ../rules/verdict { judge }
 import ../words
 import ./plot { Plot }
 
 pub view Study() {
   live name = names.courier(game.courier)
-  live verdict = game.verdicts[game.courier]
+  live verdict = judge(game.trip, game.tried_options)
   live complaints = game.trip.stops.filter_map(words.complaint)
 
   <section class="panel study" aria-label="Selected trip">
@@ -26,6 +27,7 @@ pub view Study() {
       class.explained={@verdict == :explained}
       class.clash={@verdict is :clash(_)}
     >
+      if game.trial is some(beat) { "Trying {beat} at {names.junction(game.junction)}. " }
       {words.verdict(@verdict, game.trip, @name)}
     </p>
   </section>
