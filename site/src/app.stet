@@ -1,3 +1,4 @@
+import ./views/coach { Coach }
 import ./views/keypad { Keypad }
 import ./views/reports { Reports }
 import ./views/study { Study }
@@ -9,7 +10,7 @@ view Page() {
     <main>
       <Reports/>
       <div class="town"><TownMap/><Keypad/></div>
-      <div class="desk"><Study/></div>
+      <div class="desk"><Study/><Coach/></div>
     </main>
   </div>
 }

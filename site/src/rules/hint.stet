@@ -31,10 +31,17 @@ pub fn Hint.trip(self) -> Size? {
 // What to write at the junction, to follow the hint.
 pub fn Hint.marks(self, note: Note) -> List<Mark> {
   match @advice {
-    :deduce(deduction) => deduction.ruled_out.map(beat => Mark.toggle_cross(beat))
+    :deduce(deduction) => deduction.ruled_out
+      .filter(beat => not note.is_crossed_out(beat))
+      .map(beat => Mark.toggle_cross(beat))
     :refute(refutation) if note.can_cross_out(refutation.beat) => [:toggle_cross(refutation.beat)]
     else => [:clear]
   }
+}
+
+// Whether a mark follows part of the hint, and leaves more of it to do.
+pub fn Hint.outlasts(self, junction: Size, note: Note, mark: Mark) -> Bool {
+  junction == @junction and @marks(note).has(mark) and @marks(note).size > 1
 }
 
 pub fn find(puzzle: Puzzle, options: [List<Beat>]) -> Hint? {
