@@ -1,4 +1,7 @@
+import widgets/dialog
+import ./game
 import ./views/coach { Coach }
+import ./views/finale { Finale }
 import ./views/keypad { Keypad }
 import ./views/reports { Reports }
 import ./views/study { Study }
@@ -10,7 +13,11 @@ view Page() {
     <main>
       <Reports/>
       <div class="town"><TownMap/><Keypad/></div>
-      <div class="desk"><Study/><Coach/></div>
+      <div class="desk">
+        <Study/>
+        if game.is_solved { <Finale/> } else { <Coach/> }
+      </div>
     </main>
+    <dialog.ConfirmDialog/>
   </div>
 }

@@ -14,6 +14,7 @@ pub var hint: Hint? = none
 
 pub live options = @notes.map(note => note.options())
 pub live verdicts = @puzzle.trips.map(it => verdict.judge(it, @options))
+pub live is_solved = @puzzle.is_solved_by(@notes.filter_map(note => note.answer()))
 pub live trip = @puzzle.trips[@courier]
 
 // A beat that the player is trying at the selected junction, and hasn't written down.
@@ -55,4 +56,9 @@ pub fn advance_hint() {
 fn turn_to(shown: Hint) {
   select_junction(shown.junction)
   if shown.trip() is some(index) { select_courier(index) }
+}
+
+pub fn show_solution() {
+  (@trial, @hint) = (none, none)
+  for at, start in @puzzle.solution { @notes[at].apply(:fill(start)) }
 }

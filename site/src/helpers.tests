@@ -11,6 +11,11 @@ pub fn fill(tab: BrowserTab, junction: Str, beat: Int) {
 
 pub fn pick(tab: BrowserTab, courier: Str) { tab.click(css(".report strong", text: courier)) }
 
+pub fn show_solution(tab: BrowserTab) {
+  tab.click("Show the solution")
+  tab.click("Show it")
+}
+
 pub fn note_at(tab: BrowserTab, junction: Str) -> Text? {
   tab.attribute(css("[aria-label='Junction {junction}']"), "aria-description")
 }

@@ -119,3 +119,15 @@ fn draw_ends(pen: Pen, chart: Chart, trip: Trip, color: Str, is_met: Bool = true
   pen.disc(finish, 6.0, flag)
   pen.tag("in {trip.arrival}", finish.moved(0.0, -19.0), 12.0, flag)
 }
+
+// Marks the present moment of the run, and where the courier has got to.
+pub fn draw_playhead(pen: Pen, chart: Chart, schedule: [Int], time: F64, color: Str) {
+  if not (F64(chart.first_time) <= time <= F64(chart.last_time)) { return }
+  pen.line(
+    [chart.between(time, 0.0), chart.between(time, F64(chart.blocks))],
+    colors.faded(colors.ink, 0.6),
+  )
+  courier = chart.between(time, progress.distance_at(schedule, time))
+  pen.glow(courier, 24.0, color, 0.7)
+  pen.disc(courier, 6.0, colors.ink)
+}

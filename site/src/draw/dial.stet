@@ -21,6 +21,10 @@ pub fn draw(pen: Pen, center: Point, name: Str, starts: [Beat], is_selected: Boo
     draw_open_beats(pen, center, starts)
   }
 
+  draw_name(pen, center, name, is_selected)
+}
+
+pub fn draw_name(pen: Pen, center: Point, name: Str, is_selected: Bool) {
   corner = center.moved(-radius - 2.0, -radius - 2.0)
   pen.disc(corner, 12.0, if is_selected { colors.ink } else { colors.night })
   pen.text(name, corner, 15.0, if is_selected { colors.night } else { colors.ink })

@@ -8,16 +8,26 @@ import ./plan
 import ./point { Point }
 
 pub fn draw(pen: Pen, district: District, trip: Trip, color: Str) {
-  var points = plan.route_points(district, trip)
+  draw_faintly(pen, district, trip, color)
+  points = plan.route_points(district, trip)
+  pen.line(door_to_door(points), color, width: 5.0)
+  for at in 1..points.size { draw_arrow(pen, points[at - 1], points[at], color) }
+}
+
+pub fn draw_faintly(pen: Pen, district: District, trip: Trip, color: Str) {
+  points = plan.route_points(district, trip)
+  pen.line(door_to_door(points), colors.faded(color, 0.16), width: 14.0)
+  for end in [0, points.size - 1] { pen.ring(points[end], plan.shop_radius + 1.0, color, 3.0) }
+}
+
+// Stops short of the shops, so as not to cover their signs.
+fn door_to_door(take points: List<Point>) -> List<Point> {
   last = points.size - 1
   for (end, neighbor) in [(0, 1), (last, last - 1)] {
-    pen.ring(points[end], plan.shop_radius + 1.0, color, 3.0)
     points[end] = points[end].toward(points[neighbor], plan.shop_radius + 4.0)
   }
 
-  pen.line(points, colors.faded(color, 0.14), width: 20.0)
-  pen.line(points, color, width: 5.0)
-  for at in 0..last { draw_arrow(pen, points[at], points[at + 1], color) }
+  points
 }
 
 fn draw_arrow(pen: Pen, from: Point, to: Point, color: Str) {

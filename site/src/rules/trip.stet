@@ -41,6 +41,10 @@ pub fn Trip.time_at(self, index: Size, timing: [Beat]) -> Int {
   reached + wait_for_green(timing[stop.junction], stop.street, beat_at(reached)) + 1
 }
 
+pub fn Trip.schedule(self, timing: [Beat]) -> List<Int> {
+  List.filled_by(@stops.size + 1, index => @time_at(index, timing))
+}
+
 pub fn Trip.wait_at(self, index: Size, timing: [Beat]) -> Wait {
   require index < @stops.size and @is_within(timing.size)
 

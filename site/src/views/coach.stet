@@ -1,5 +1,6 @@
 // The panel under the diagram, which says what to do and gives hints.
 import icons { Icon }
+import widgets/dialog
 import ../game
 import ../hint_words
 import ../rules/hint { Hint }
@@ -20,8 +21,21 @@ pub view Coach() {
         <Icon name={icons.lightbulb}/>
         if game.hint is some(hint) { {follow_label(hint)} } else { "Hint" }
       </button>
+      <button class="ghost end" on.click={await give_up()}>"Show the solution"</button>
     </div>
   </section>
+}
+
+fn give_up() {
+  detail = "This fills in every junction and runs the traffic."
+  if await dialog.confirm(
+    "Show the solution?",
+    detail: detail,
+    accept: "Show it",
+    decline: "Keep trying",
+  ) {
+    game.show_solution()
+  }
 }
 
 fn follow_label(hint: Hint) -> Text {

@@ -4,6 +4,7 @@ import ../draw/chart { Chart }
 import ../draw/colors
 import ../draw/diagram { Subject }
 import ../game
+import ../replay
 import ../words
 import ./strip_drag { strip_drag }
 import ./surface { surface }
@@ -20,10 +21,19 @@ pub view Plot() {
   }
 
   task paint {
-    restart on @sheet.size, @subject
+    restart on @sheet.size, @subject, replay.shown_time
 
     pen = @sheet.fresh_pen(@sheet.width) else return
     diagram.draw(pen, @chart, @subject)
+    if replay.shown_time is some(time) and game.tried_options == game.options {
+      diagram.draw_playhead(
+        pen,
+        @chart,
+        game.trip.schedule(game.puzzle.solution),
+        time,
+        @subject.color,
+      )
+    }
   }
 
   <div class="plot">

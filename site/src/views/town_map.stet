@@ -4,10 +4,13 @@ import browser
 import ../draw/city
 import ../draw/colors
 import ../draw/dial
+import ../draw/pen { Pen }
 import ../draw/plan
 import ../draw/route
+import ../draw/traffic
 import ../game
 import ../names
+import ../replay
 import ../rules/signal { Beat, cycle }
 import ./surface { surface }
 
@@ -23,16 +26,14 @@ pub view TownMap() {
   }
 
   task paint_streets {
-    restart on @streets.size, game.options, game.junction, game.trip, game.courier
+    restart on @streets.size,
+      game.puzzle,
+      game.options,
+      game.junction,
+      game.courier,
+      replay.shown_time
 
-    pen = @streets.fresh_pen(plan.side) else return
-    (district, color) = (game.puzzle.district, colors.courier(game.courier))
-    route.draw(pen, district, game.trip, color)
-    for at, center in plan.junction_points(district) {
-      dial.draw(pen, center, names.junction(at), game.options[at], at == game.junction)
-    }
-
-    route.draw_labels(pen, district, game.trip, color)
+    draw_streets(@streets.fresh_pen(plan.side) else return)
   }
 
   <div class="map" role="group" aria-label="Map">
@@ -51,6 +52,21 @@ pub view TownMap() {
       ></button>
     }
   </div>
+}
+
+fn draw_streets(pen: Pen) {
+  (district, color) = (game.puzzle.district, colors.courier(game.courier))
+  if replay.shown_time is some(time) {
+    route.draw_faintly(pen, district, game.trip, color)
+    return traffic.draw(pen, game.puzzle, time, game.courier)
+  }
+
+  route.draw(pen, district, game.trip, color)
+  for at, center in plan.junction_points(district) {
+    dial.draw(pen, center, names.junction(at), game.options[at], at == game.junction)
+  }
+
+  route.draw_labels(pen, district, game.trip, color)
 }
 
 fn describe(starts: [Beat]) -> Text {
