@@ -1,15 +1,17 @@
 import widgets/dialog
+import widgets/tooltips
 import ./game
 import ./views/coach { Coach }
 import ./views/finale { Finale }
 import ./views/keypad { Keypad }
 import ./views/reports { Reports }
 import ./views/study { Study }
+import ./views/top_bar { TopBar }
 import ./views/town_map { TownMap }
 
 view Page() {
   <div class="dark page">
-    <h1>"The Couriers’ Red Lights"</h1>
+    <TopBar/>
     <main>
       <Reports/>
       <div class="town"><TownMap/><Keypad/></div>
@@ -19,5 +21,6 @@ view Page() {
       </div>
     </main>
     <dialog.ConfirmDialog/>
+    <tooltips.Tooltips/>
   </div>
 }

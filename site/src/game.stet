@@ -1,24 +1,32 @@
 // The puzzle that's being played, the player's notes on it, and what they've selected.
+import router
+import storage
+import extra/undo { History }
 import ./rules/deduce { supposing }
 import ./rules/hint { Hint, find }
 import ./rules/note { Mark, Note }
 import ./rules/puzzle { Puzzle }
+import ./rules/shelf { PuzzleId, Shelf }
 import ./rules/signal { Beat }
+import ./rules/town { District }
 import ./rules/verdict
 
-pub var puzzle = Puzzle(:market, 1)
-pub var notes = List.filled(@puzzle.solution.size, Note())
+live saved = storage.slot("couriers-red-lights", Shelf(), on.outside_change: take_saved_notes())
+
+pub var id = linked_puzzle() else @saved.value.latest()
+pub var notes = @saved.value.notes(@id)
+var history = History<List<Note>>.new()
+
 pub var junction: Size = 0
 pub var courier: Size = 0
 pub var hint: Hint? = none
 
-pub live options = @notes.map(note => note.options())
-pub live verdicts = @puzzle.trips.map(it => verdict.judge(it, @options))
-pub live is_solved = @puzzle.is_solved_by(@notes.filter_map(note => note.answer()))
-pub live trip = @puzzle.trips[@courier]
-
 // A beat that the player is trying at the selected junction, and hasn't written down.
 pub var trial: Beat? = none
+
+pub live puzzle = Puzzle(@id.district, @id.number)
+pub live trip = @puzzle.trips[@courier]
+pub live options = @notes.map(note => note.options())
 
 pub live tried_options = if @trial is some(beat) {
   supposing(@options, @junction, beat)
@@ -26,27 +34,102 @@ pub live tried_options = if @trial is some(beat) {
   @options
 }
 
-pub fn try_out(beat: Beat?) { @trial = beat }
+pub live verdicts = @puzzle.trips.map(it => verdict.judge(it, @options))
+pub live is_solved = @puzzle.is_solved_by(@notes.filter_map(note => note.answer()))
+pub live is_blank = @notes.all(note => note == Note())
+pub live can_undo = @history.can_undo()
+pub live can_redo = @history.can_redo()
+
+fn linked_puzzle() -> PuzzleId? {
+  PuzzleId.parse(try router.query("district"), try router.query("puzzle"))
+}
+
+// The address always names the puzzle, so that it can be sent to a friend.
+task update_address {
+  restart on @id
+
+  router.replace("?district={@id.district.name}&puzzle={@id.number}")
+}
+
+pub fn open(next: PuzzleId) {
+  if next == @id { return }
+  (@id, @junction, @courier) = (next, 0, 0)
+  begin_from(@saved.value.notes(next))
+  save()
+}
+
+pub fn open_district(district: District) {
+  if district != @id.district { open(@saved.value.latest_in(district)) }
+}
+
+// Another tab has saved something, which may be about a different puzzle.
+fn take_saved_notes() {
+  theirs = @saved.value.notes(@id)
+  if theirs != @notes { begin_from(theirs) }
+}
+
+fn begin_from(take kept: List<Note>) {
+  (@notes, @hint, @trial) = (kept, none, none)
+  @history.clear()
+}
+
+fn save() {
+  (current, written) = (@id, @notes)
+  @saved.change(it => it.put(current, written))
+}
 
 pub fn select_courier(index: Size) { (@courier, @trial) = (index, none) }
 
 pub fn select_junction(index: Size) { (@junction, @trial) = (index, none) }
 
+pub fn try_out(beat: Beat?) { @trial = beat }
+
 pub fn write(mark: Mark) {
-  @trial = none
-  if @hint is some(shown) and not shown.outlasts(@junction, @notes[@junction], mark) {
-    @hint = none
+  lasting = if @hint is some(shown) and shown.outlasts(@junction, @notes[@junction], mark) {
+    @hint
+  } else {
+    none
   }
 
-  @notes[@junction].apply(mark)
+  write_all([mark])
+  @hint = lasting
+}
+
+fn write_all(marks: [Mark]) {
+  at = @junction
+  @history.change(edit @notes, it => for mark in marks { it[at].apply(mark) })
+  notes_changed()
+}
+
+pub fn show_solution() {
+  solution = @puzzle.solution
+  @history.change(edit @notes, it => for at, start in solution { it[at].apply(:fill(start)) })
+  notes_changed()
+}
+
+pub fn start_over() {
+  @history.change(edit @notes, it => it.fill(Note()))
+  notes_changed()
+}
+
+pub fn step_back() {
+  if @history.undo(edit @notes) { notes_changed() }
+}
+
+pub fn step_forward() {
+  if @history.redo(edit @notes) { notes_changed() }
+}
+
+fn notes_changed() {
+  (@hint, @trial) = (none, none)
+  save()
 }
 
 // Shows a hint, or follows the one that's showing.
 pub fn advance_hint() {
   if @hint.take() is some(shown) {
     turn_to(shown)
-    marks = shown.marks(@notes[@junction])
-    for mark in marks { @notes[@junction].apply(mark) }
+    write_all(shown.marks(@notes[@junction]))
   } else if find(@puzzle, @options) is some(found) {
     turn_to(found)
     @hint = found
@@ -56,9 +139,4 @@ pub fn advance_hint() {
 fn turn_to(shown: Hint) {
   select_junction(shown.junction)
   if shown.trip() is some(index) { select_courier(index) }
-}
-
-pub fn show_solution() {
-  (@trial, @hint) = (none, none)
-  for at, start in @puzzle.solution { @notes[at].apply(:fill(start)) }
 }

@@ -1,5 +1,6 @@
 // The street grid. Junctions are numbered like words on a page, and there's a shop at each end of
 // every street, numbered clockwise from the top left.
+import json { Json }
 import random { Rng }
 import ./signal { Street }
 import ./trip { Stop, Trip }
@@ -11,6 +12,8 @@ pub table District | label: Str | columns: Size | rows: Size | most_stops: Size 
   midtown          | "Midtown"  | 3             | 3          | 4                | 0.4
   downtown         | "Downtown" | 4             | 4          | 5                | 0.35
 }
+
+pub District is Json
 
 // Shops are just outside the grid, as in column -1.
 pub data Spot { column: Int, row: Int }

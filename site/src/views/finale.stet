@@ -25,6 +25,9 @@ pub view Finale() {
         <Icon name={if replay.is_playing { icons.pause } else { icons.play }}/>
         if replay.is_playing { "Pause" } else { "Run the traffic" }
       </button>
+      <button class="primary end" on.click={game.open(game.id.plus(1))}>
+        "Next puzzle"<Icon name={icons.arrow_right}/>
+      </button>
     </div>
   </section>
 }

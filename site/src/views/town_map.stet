@@ -19,10 +19,10 @@ pub view TownMap() {
   live streets = surface()
 
   task paint_scenery {
-    restart on @scenery.size, game.puzzle.district
+    restart on @scenery.size, game.id
 
     pen = @scenery.fresh_pen(plan.side) else return
-    city.draw(pen, game.puzzle.district, 1)
+    city.draw(pen, game.id.district, game.id.number)
   }
 
   task paint_streets {

@@ -1,0 +1,62 @@
+// The puzzles that the player has opened, with their notes. This is what the browser keeps.
+import json { Json }
+import ./note { Note }
+import ./town { District }
+
+pub const last_number = 999_999
+const kept_per_district = 100
+
+pub type PuzzleNumber = Int where 1 <= it <= last_number
+pub data PuzzleId { district: District, number: PuzzleNumber }
+
+data Folder { id: PuzzleId, notes: List<Note> }
+
+// The folder that was used most recently is last.
+pub type Shelf { folders: List<Folder> = [] }
+
+pub PuzzleId is Json
+Folder is Json
+pub Shelf is Json
+
+pub fn PuzzleId.parse(district: Str, number: Str) -> PuzzleId? {
+  PuzzleId {
+    district: try District.from_name(district),
+    number: try PuzzleNumber.of(try number.to_int()),
+  }
+}
+
+// The numbers go round, so there's always a next puzzle.
+pub fn PuzzleId.plus(self, steps: Int) -> PuzzleId {
+  PuzzleId { ..self, number: (@number - 1 + steps).floor_mod(last_number) + 1 }
+}
+
+pub fn Shelf.new() -> Shelf { Shelf {} }
+
+pub fn Shelf.latest(self) -> PuzzleId { @folders.last()?.id else @latest_in(:market) }
+
+pub fn Shelf.latest_in(self, district: District) -> PuzzleId {
+  @folders.last_where(folder => folder.id.district == district)?.id
+    else PuzzleId { district, number: 1 }
+}
+
+pub fn Shelf.notes(self, id: PuzzleId) -> List<Note> {
+  claim result.size == id.district.junction_count()
+
+  count = id.district.junction_count()
+  found = @folders.first_where(folder => folder.id == id and folder.notes.size == count)
+  found?.notes else List.filled(count, Note())
+}
+
+pub fn Shelf.put(edit self, id: PuzzleId, take notes: List<Note>) {
+  // A puzzle that was only glanced at mustn't push out one that has notes.
+  @folders.retain(
+    folder => folder.id != id and not (folder.id.district == id.district and folder.is_blank())
+  )
+  @folders.push(Folder { id, notes })
+  if @folders.count(folder => folder.id.district == id.district) <= kept_per_district { return }
+  if @folders.find_where(folder => folder.id.district == id.district) is some(oldest) {
+    _ = @folders.remove(oldest)
+  }
+}
+
+fn Folder.is_blank(self) -> Bool { @notes.all(note => note == Note()) }

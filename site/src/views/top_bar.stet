@@ -1,0 +1,49 @@
+// The title, the choice of puzzle, and the buttons that act on all of it.
+import icons { Icon }
+import ../game
+import ../rules/town { District }
+
+pub view TopBar() {
+  <header>
+    <h1><img src="/icon.svg" alt=""/>"The Couriers’ Red Lights"</h1>
+    <div class="segmented" role="group" aria-label="District">
+      for district in District.all {
+        <button
+          aria-pressed={district == game.id.district}
+          data-tip="{district.junction_count()} lights"
+          on.click={game.open_district(district)}
+        >
+          {district.label}
+        </button>
+      }
+    </div>
+    <div class="cluster">
+      <Tool
+        label="Previous number"
+        disabled={game.id.number == 1}
+        on.click={game.open(game.id.plus(-1))}
+      >
+        <Icon name={icons.chevron_left}/>
+      </Tool>
+      <span id="number">"No. {game.id.number}"</span>
+      <Tool label="Next number" on.click={game.open(game.id.plus(1))}>
+        <Icon name={icons.chevron_right}/>
+      </Tool>
+    </div>
+    <div class="cluster tools">
+      <Tool label="Undo" disabled={not game.can_undo} on.click={game.step_back()}>
+        <Icon name={icons.undo_2}/>
+      </Tool>
+      <Tool label="Redo" disabled={not game.can_redo} on.click={game.step_forward()}>
+        <Icon name={icons.redo_2}/>
+      </Tool>
+      <Tool label="Start over" disabled={game.is_blank} on.click={game.start_over()}>
+        <Icon name={icons.eraser}/>
+      </Tool>
+    </div>
+  </header>
+}
+
+view Tool(label: Str, children: view(), ...button) {
+  <button class="ghost icon" aria-label={label} data-tip={label} ...>children()</button>
+}

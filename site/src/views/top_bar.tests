@@ -1,0 +1,72 @@
+import test_tabs { css, open_tab }
+import ../helpers { fill, note_at, pick, show_solution }
+
+with test_tabs
+
+test "each puzzle keeps its own notes, and the page reopens where it was left" {
+  tab = open_tab("/")
+  fill(tab, "F", 2)
+  pick(tab, "Zeke")
+  tab.click("Old Town")
+  expect tab.count(css(".map button")) == 4 and tab.is_disabled("Undo")
+  tab.click("Next number")
+  fill(tab, "A", 5)
+  later = open_tab("/")
+  expect later.address() == "/?district=village&puzzle=2" and note_at(later, "A") == "Starts on 5"
+  later.click("Market")
+  expect note_at(later, "F") == "Starts on 2" and note_at(later, "A") == "Unknown"
+}
+
+test "a link opens its puzzle, and a broken one opens the usual puzzle" {
+  tab = open_tab("/?district=downtown&puzzle=77")
+  expect tab.count(css(".map button")) == 16 and tab.is_visible("No. 77")
+  tab.visit("/?district=moon&puzzle=-3")
+  expect tab.address() == "/?district=market&puzzle=1"
+}
+
+test "a hint, the solution and starting over are each one step to undo" {
+  tab = open_tab("/")
+  tab.click("Hint")
+  tab.click("Fill in 0")
+  show_solution(tab)
+  tab.click("Start over")
+  expect note_at(tab, "D") == "Unknown"
+  tab.click("Undo")
+  expect note_at(tab, "B") == "Starts on 4"
+  tab.click("Undo")
+  expect note_at(tab, "B") == "Unknown" and note_at(tab, "D") == "Starts on 0"
+  tab.click("Hint")
+  tab.click("Undo")
+  expect note_at(tab, "D") == "Unknown" and tab.is_disabled("Undo") and tab.is_visible("Hint")
+  tab.click("Redo")
+  tab.reload()
+  expect note_at(tab, "D") == "Starts on 0"
+}
+
+test "a solved puzzle leads on to the next" {
+  tab = open_tab("/")
+  show_solution(tab)
+  tab.click("Next puzzle")
+  expect tab.is_visible("No. 2") and tab.is_visible("Hint") and note_at(tab, "A") == "Unknown"
+}
+
+test "two tabs on one puzzle share their notes, and neither can undo the other's" {
+  (left, right) = (open_tab("/"), open_tab("/"))
+  fill(left, "A", 1)
+  fill(right, "B", 4)
+  expect note_at(left, "B") == "Starts on 4" and note_at(right, "A") == "Starts on 1"
+  expect left.is_disabled("Undo")
+  left.click("Midtown")
+  fill(left, "A", 3)
+  expect note_at(right, "A") == "Starts on 1" and right.is_enabled("Undo")
+}
+
+test "play goes on when the storage is damaged or full" {
+  tab = open_tab("/")
+  tab.store(:local, "couriers-red-lights", "nonsense")
+  tab.reload()
+  tab.set_storage_full(true)
+  fill(tab, "A", 1)
+  fill(tab, "B", 4)
+  expect note_at(tab, "A") == "Starts on 1" and note_at(tab, "B") == "Starts on 4"
+}
