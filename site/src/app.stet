@@ -1,6 +1,7 @@
 import widgets/dialog
 import widgets/tooltips
 import ./game
+import ./keys
 import ./views/coach { Coach }
 import ./views/finale { Finale }
 import ./views/keypad { Keypad }
@@ -10,7 +11,7 @@ import ./views/top_bar { TopBar }
 import ./views/town_map { TownMap }
 
 view Page() {
-  <div class="dark page">
+  <div class="dark page" on.keydown={keys.press(event)}>
     <TopBar/>
     <main>
       <Reports/>

@@ -19,6 +19,7 @@ pub view Finale() {
       step="0.125"
       value={replay.time}
       on.input={replay.seek(value)}
+      on.keydown={if event.key.starts_with("Arrow") { event.stop_propagation() }}
     />
     <div class="row">
       <button on.click={replay.toggle()}>

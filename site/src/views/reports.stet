@@ -1,4 +1,5 @@
 // The list of the couriers' reports, from which the player picks one to study.
+import browser
 import icons { Icon }
 import ../draw/colors
 import ../game
@@ -9,17 +10,33 @@ import ../rules/verdict { Verdict }
 pub view Reports() {
   live explained = game.verdicts.count(verdict => verdict == :explained)
 
+  task follow_selection {
+    restart on game.id, game.courier
+
+    await next_draw()
+    scroll_to_report(game.courier)
+  }
+
   <section class="panel reports" aria-label="Reports">
     <header>
       <h2>"Reports"</h2>
       <p class="dim" id="tally">"{@explained} of {game.verdicts.size} explained"</p>
     </header>
-    <ul>
+    <ul id="reports">
       for index, trip in game.puzzle.trips key index {
         <li><Report index={index} trip={trip} verdict={game.verdicts[index]}/></li>
       }
     </ul>
   </section>
+}
+
+// A key or a hint may select a report that's out of sight. Only the list scrolls, and not the page.
+fn scroll_to_report(index: Size) {
+  list = document.element("ul#reports")
+  report = document.get_element_by_id("report-{index}") else return
+  (frame, box) = (list.get_bounding_client_rect(), report.get_bounding_client_rect())
+  list.scroll_left += min(box.left - frame.left, 0.0) + max(box.right - frame.right, 0.0)
+  list.scroll_top += min(box.top - frame.top, 0.0) + max(box.bottom - frame.bottom, 0.0)
 }
 
 view Report(index: Size, trip: Trip, verdict: Verdict) {

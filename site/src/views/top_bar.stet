@@ -2,8 +2,11 @@
 import icons { Icon }
 import ../game
 import ../rules/town { District }
+import ./help { Help }
 
 pub view TopBar() {
+  var shows_help = false
+
   <header>
     <h1><img src="/icon.svg" alt=""/>"The Couriers’ Red Lights"</h1>
     <div class="segmented" role="group" aria-label="District">
@@ -40,8 +43,10 @@ pub view TopBar() {
       <Tool label="Start over" disabled={game.is_blank} on.click={game.start_over()}>
         <Icon name={icons.eraser}/>
       </Tool>
+      <button on.click={@shows_help = true}>"How to play"</button>
     </div>
   </header>
+  if @shows_help { <Help on.close={@shows_help = false}/> }
 }
 
 view Tool(label: Str, children: view(), ...button) {

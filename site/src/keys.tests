@@ -1,0 +1,37 @@
+import test_tabs { open_tab }
+import ./helpers { note_at, show_solution }
+
+with test_tabs
+
+test "the keys move, fill in, cross out and undo" {
+  tab = open_tab("/")
+  for key in ["left", "1", "right", "down", "down", "x", "0", "x", "5", "p"] { tab.press(key) }
+  expect note_at(tab, "A") == "Starts on 1" and note_at(tab, "E") == "Starts on 1, 2, 3 or 4"
+  expect tab.is_visible("Zeke’s trip") and tab.is_focused("Junction E")
+  tab.press("backspace")
+  expect note_at(tab, "E") == "Unknown"
+  tab.press("ctrl+z")
+  expect note_at(tab, "E") == "Starts on 1, 2, 3 or 4"
+}
+
+test "hints alone finish a puzzle, and more presses do no harm" {
+  tab = open_tab("/?district=village&puzzle=3")
+  for _ in 0..24 { tab.press("h") }
+  expect tab.is_visible("Every light is back in time.")
+}
+
+test "the time slider keeps the arrow keys" {
+  tab = open_tab("/")
+  show_solution(tab)
+  tab.type("Time", "2")
+  tab.press_in("Time", "right")
+  expect tab.is_focused("Time") and tab.value("Time") == "2.125"
+}
+
+test "the keys do nothing behind the help" {
+  tab = open_tab("/")
+  tab.click("How to play")
+  tab.press("3")
+  tab.click("Got it")
+  expect note_at(tab, "A") == "Unknown"
+}

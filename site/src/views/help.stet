@@ -1,0 +1,41 @@
+import widgets/dialog
+import widgets/shortcuts
+import ../keys
+import ../rules/signal { Street, all_beats, is_green }
+
+const example_start = 2
+
+pub view Help(on.close) {
+  <dialog.Dialog class="help" aria-label="The rules" on.close={on.close()}>
+    <h2 tabindex="-1" autofocus>"The lights have lost their timings"</h2>
+    <p>
+      "Every signal repeats six beats, numbered 0 to 5, so times 0, 6 and 12 are all beat 0. From its "
+      <strong>"starting beat"</strong>
+      ", east–west has three beats of green, and then north–south has three. This one starts on {example_start}:"
+    </p>
+    <div class="cycle">
+      for street in Street.all {
+        <span>{street.label}</span>
+        for beat in all_beats {
+          <b class.green={is_green(example_start, street, beat)}>"{beat}"</b>
+        }
+      }
+    </div>
+    <ul>
+      <li>"Each block takes one beat, even the first and the last."</li>
+      <li>
+        "A courier obeys the light of the street they come in by, even to turn, and goes the moment it’s green. Nobody holds up anyone else."
+      </li>
+      <li>"Every complaint is true, but many waits go unmentioned."</li>
+      <li>"There’s just one answer, and you never need to guess."</li>
+    </ul>
+    <p>
+      "The diagram shows the earliest and latest that the courier could have been anywhere, given the report and your notes. "
+      "A slope is riding, and a level line is waiting. "
+      <strong>"If both lines wait until the same time, that’s when green begins."</strong>
+      " Press the strip there, or drag it. If a trip only narrows a light down, cross out beats and try another."
+    </p>
+    <details><summary>"Keyboard"</summary><shortcuts.Sheet commands={keys.summary}/></details>
+    <footer><button class="primary" on.click={on.close()}>"Got it"</button></footer>
+  </dialog.Dialog>
+}
