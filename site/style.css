@@ -17,6 +17,16 @@
   --green: #3ddc97;
 }
 
+/* The look's own buttons, dialogs and tooltips take the same blues. */
+.dark {
+  --card: #151c2e;
+  --popover: #1a2238;
+  --muted: #212a42;
+  --secondary: #212a42;
+  --accent: #2a3450;
+  --muted-foreground: #aab4ce;
+}
+
 html, body { background: var(--night); color: var(--ink) }
 
 .panel { background: var(--panel); border-radius: 14px; padding: 0.75rem 1rem }

@@ -2,7 +2,7 @@
 
 /* The map is as large as leaves room for the keypad under it. */
 main {
-  --map-side: clamp(22rem, 100dvh - 14.5rem, min(40vw, 46rem));
+  --map-side: clamp(22rem, 100dvh - 13.4rem, min(42vw, 48rem));
   display: grid;
   grid-template: "reports town desk" / minmax(15rem, 1fr) var(--map-side) minmax(0, 1.9fr);
   gap: 0.75rem;
@@ -13,10 +13,16 @@ main {
 
 @media (width < 66rem) {
   main { grid-template: "reports reports" "town desk" / minmax(0, 1fr) minmax(0, 1fr) }
+  .town { align-self: start }
 }
 
 @media (width < 44rem) {
   .page { padding-inline: 0.5rem }
-  main { grid-template: "town" "reports" "desk" / minmax(0, 1fr); gap: 0.5rem }
-  .town, .desk { gap: 0.5rem }
+
+  /* In one column, the keypad goes under the diagram, where its effect can be seen. */
+  main { grid-template: "map" "reports" "study" "keypad" / minmax(0, 1fr); gap: 0.5rem }
+  .town, .desk { display: contents }
+  main :global(.map) { grid-area: map }
+  main :global(.study) { grid-area: study }
+  main :global(.keypad) { grid-area: keypad }
 }

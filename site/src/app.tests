@@ -1,8 +1,38 @@
-import test_tabs { open_tab }
+import test_tabs { css, open_tab, wait }
+import ./helpers { note_at, show_solution }
 
 with test_tabs
 
 test "the page survives random play" {
   set_time_limit(3m)
   open_tab("/").run_random_steps(60)
+}
+
+test "the first move that the page suggests is right" {
+  tab = open_tab("/")
+  expect tab.has_text(css("#advice"), "Rosa waited at A until time 4")
+
+  // The diagram runs from time 1 to 11, and A is two of Rosa's three blocks up.
+  box = tab.bounding_box(css("#diagram"))
+  tab.point_at(css("#diagram"), 56.0 + (box.width - 70.0) * 0.3, 30.0 + (box.height - 78.0) / 3.0)
+  tab.pointer_down()
+  tab.pointer_up()
+  expect note_at(tab, "A") == "Starts on 1" and not tab.has_text(css("#advice"), "Rosa")
+}
+
+test "the largest district fits a phone, and the selected report stays in sight" {
+  tab = open_tab("/?district=downtown&puzzle=2")
+  tab.resize(360, 740)
+  tab.press("p")
+  expect not tab.overflows_horizontally(css("html"))
+  report = tab.bounding_box(css(".report[aria-pressed=true]"))
+  expect report.x >= 0.0 and report.x + report.width <= 360.0
+}
+
+test "on a phone, the map comes back into view when the traffic starts" {
+  tab = open_tab("/")
+  tab.resize(360, 740)
+  show_solution(tab)
+  wait(100ms)
+  expect tab.bounding_box(css("#streets")).y > -1.0
 }

@@ -8,6 +8,7 @@ pub const ink = "#eef1f8"
 pub const dim = "#9aa6c3"
 pub const amber = "#ffc857"
 pub const red = "#ff5a5f"
+pub const complaint = "#ffb0b3"
 pub const green = "#3ddc97"
 
 // None of these is a signal's red or green.

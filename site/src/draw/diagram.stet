@@ -27,20 +27,22 @@ pub fn draw(pen: Pen, chart: Chart, subject: Subject) {
     draw_stop_label(pen, chart, index + 1, stop, stop.junction == selected_junction)
   }
 
+  for index, stop in trip.stops { draw_complaint(pen, chart, index + 1, stop) }
   draw_rides(pen, chart, reported else allowed, if reported is none { colors.dim } else { color })
-  draw_ends(pen, chart, trip, color, is_met: reported is not none)
+  draw_ends(pen, chart, trip, color, reported is not none)
 }
 
 fn draw_grid(pen: Pen, chart: Chart) {
   foot = chart.at(chart.first_time, 0).y
   pen.text("time", Point(label_x + 4.0, foot + 20.0), 11.0, colors.ink, weight: 400)
   pen.text("beat", Point(label_x + 4.0, foot + 38.0), 11.0, colors.amber, weight: 400)
-  size = min(chart.beat_width() * 0.6, 12.5)
+  is_crowded = chart.beat_width() < 19.0
   for time in chart.first_time..=chart.last_time {
     (bottom, top) = (chart.at(time, 0), chart.at(time, chart.blocks))
     pen.line([bottom, top], if beat_at(time) == 0 { "#46527a" } else { colors.raised })
-    pen.text("{time}", bottom.moved(0.0, 20.0), size, colors.ink, weight: 400)
-    pen.text("{beat_at(time)}", bottom.moved(0.0, 38.0), size, colors.amber)
+    pen.text("{beat_at(time)}", bottom.moved(0.0, 38.0), 12.0, colors.amber)
+    if is_crowded and time % 2 == 1 { continue }
+    pen.text("{time}", bottom.moved(0.0, 20.0), 12.0, colors.ink, weight: 400)
   }
 }
 
@@ -77,16 +79,18 @@ fn draw_stop_label(pen: Pen, chart: Chart, distance: Int, stop: Stop, is_selecte
   )
   street = if stop.street == :east_west { "EW" } else { "NS" }
   pen.text(street, center.moved(26.0, 0.0), 10.0, colors.dim)
+}
 
+fn draw_complaint(pen: Pen, chart: Chart, distance: Int, stop: Stop) {
   // The rides keep to the left at first and then drift right, so the label takes the other side.
   label = route.complaint_label(stop.complaint) else return
   place = if distance <= 2 {
-    chart.at(chart.last_time, distance).moved(-24.0, -19.0)
+    chart.at(chart.last_time, distance).moved(-24.0, -17.0)
   } else {
-    chart.at(chart.first_time, distance).moved(18.0, -19.0)
+    chart.at(chart.first_time, distance).moved(22.0, -17.0)
   }
 
-  pen.tag(label, place, 11.0, colors.red)
+  pen.tag(label, place, 11.0, colors.complaint)
 }
 
 fn draw_rides(pen: Pen, chart: Chart, band: Progress, color: Str) {
@@ -103,7 +107,7 @@ fn draw_rides(pen: Pen, chart: Chart, band: Progress, color: Str) {
   pen.line(earliest, color, width: 3.0)
 }
 
-fn draw_ends(pen: Pen, chart: Chart, trip: Trip, color: Str, is_met: Bool = true) {
+fn draw_ends(pen: Pen, chart: Chart, trip: Trip, color: Str, is_met: Bool) {
   (start, finish) = (chart.at(trip.departure, 0), chart.at(trip.arrival, chart.blocks))
   pen.text(names.shops[trip.origin].sign, Point(label_x, start.y), 18.0, colors.ink, weight: 400)
   pen.text(
@@ -117,7 +121,7 @@ fn draw_ends(pen: Pen, chart: Chart, trip: Trip, color: Str, is_met: Bool = true
 
   flag = if is_met { color } else { colors.red }
   pen.disc(finish, 6.0, flag)
-  pen.tag("in {trip.arrival}", finish.moved(0.0, -19.0), 12.0, flag)
+  pen.tag("arr. {trip.arrival}", finish.moved(0.0, -19.0), 12.0, flag)
 }
 
 // Marks the present moment of the run, and where the courier has got to.

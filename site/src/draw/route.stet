@@ -46,16 +46,22 @@ fn draw_arrow(pen: Pen, from: Point, to: Point, color: Str) {
 // These go over the dials.
 pub fn draw_labels(pen: Pen, district: District, trip: Trip, color: Str) {
   points = plan.route_points(district, trip)
-  pen.tag("out {trip.departure}", beside_shop(points[0]), 13.0, color)
-  pen.tag("in {trip.arrival}", beside_shop(points[points.size - 1]), 13.0, color)
+  pen.tag("dep. {trip.departure}", beside_shop(points[0]), 13.0, color)
+  pen.tag("arr. {trip.arrival}", beside_shop(points[points.size - 1]), 13.0, color)
   for at, stop in trip.stops {
     label = complaint_label(stop.complaint) else continue
-    pen.tag(label, points[at + 1].moved(dial.radius + 14.0, dial.radius + 4.0), 13.0, colors.red)
+    pen.tag(
+      label,
+      points[at + 1].moved(dial.radius + 14.0, dial.radius + 4.0),
+      13.0,
+      colors.complaint,
+    )
   }
 }
 
 fn beside_shop(shop: Point) -> Point {
-  shop.moved(0.0, if shop.y < plan.side / 2.0 { -23.0 } else { 23.0 })
+  outward = if shop.y < plan.side / 2.0 { -23.0 } else { 23.0 }
+  Point(shop.x.clamp(38.0, plan.side - 38.0), shop.y + outward)
 }
 
 pub fn complaint_label(complaint: Complaint) -> Text? {

@@ -9,6 +9,8 @@ const kept_per_district = 100
 pub type PuzzleNumber = Int where 1 <= it <= last_number
 pub data PuzzleId { district: District, number: PuzzleNumber }
 
+pub const first_puzzle = PuzzleId { district: :market, number: 1 }
+
 data Folder { id: PuzzleId, notes: List<Note> }
 
 // The folder that was used most recently is last.
@@ -32,7 +34,7 @@ pub fn PuzzleId.plus(self, steps: Int) -> PuzzleId {
 
 pub fn Shelf.new() -> Shelf { Shelf {} }
 
-pub fn Shelf.latest(self) -> PuzzleId { @folders.last()?.id else @latest_in(:market) }
+pub fn Shelf.latest(self) -> PuzzleId { @folders.last()?.id else first_puzzle }
 
 pub fn Shelf.latest_in(self, district: District) -> PuzzleId {
   @folders.last_where(folder => folder.id.district == district)?.id
@@ -43,8 +45,11 @@ pub fn Shelf.notes(self, id: PuzzleId) -> List<Note> {
   claim result.size == id.district.junction_count()
 
   count = id.district.junction_count()
-  found = @folders.first_where(folder => folder.id == id and folder.notes.size == count)
-  found?.notes else List.filled(count, Note())
+  for folder in @folders {
+    if folder.id == id and folder.notes.size == count { return folder.notes }
+  }
+
+  List.filled(count, Note())
 }
 
 pub fn Shelf.put(edit self, id: PuzzleId, take notes: List<Note>) {

@@ -4,15 +4,23 @@ import widgets/dialog
 import ../game
 import ../hint_words
 import ../rules/hint { Hint }
+import ../rules/shelf { first_puzzle }
 
 pub view Coach() {
+  live is_first_move = game.id == first_puzzle and game.is_blank and game.courier == 0
+
   <section class="panel coach" class.hinting={game.hint is not none} aria-label="Hints">
     <p id="advice" role="status">
       if game.hint is some(hint) {
         {hint_words.explain(hint, game.puzzle.trips)}
+      } else if @is_first_move {
+        <strong>
+          "The traffic lights’ timings are lost. Work them out from the couriers’ trips. "
+        </strong>
+        "Rosa waited at A until time 4, so that’s when her light turned green. Press A’s strip in the diagram there."
       } else {
-        "Each light gives east–west three beats of green from its starting beat, then north–south three. "
-        "Find every start. Drag a strip in the diagram until the courier’s story comes true."
+        "East–west is green for three beats from a light’s start, then north–south for three. "
+        "Drag a strip in the diagram to try a start, and cross out the ones that a trip rules out."
       }
     </p>
     <div class="row">

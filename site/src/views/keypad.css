@@ -1,6 +1,6 @@
 header { display: flex; align-items: baseline; gap: 0.6rem; margin-bottom: 0.4rem }
 header h2 { white-space: nowrap }
-header p { flex: 1; font-size: 0.85rem }
+header p { flex: 1; font-size: 0.8rem }
 
 .beats { display: grid; grid-template-columns: repeat(6, 1fr); gap: 0.4rem }
 .beat { display: grid; gap: 2px }

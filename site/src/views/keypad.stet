@@ -11,7 +11,7 @@ pub view Keypad() {
   <section class="panel keypad" aria-label="Starting beat">
     <header>
       <h2>"Junction {names.junction(game.junction)}"</h2>
-      <p class="dim">"East–west turns green on beat…"</p>
+      <p class="dim">"East–west green from…"</p>
       <button class="ghost small" disabled={@note == Note()} on.click={game.write(:clear)}>
         "Clear"
       </button>

@@ -9,3 +9,7 @@ canvas.grabbable { cursor: ew-resize }
 .latest::before { border-top: 3px dashed var(--courier) }
 .allowed::before { height: 0.7rem; background: #9aa6c330 }
 .legend .start::before { width: 0.6rem; height: 0.5rem; background: var(--amber); clip-path: polygon(50% 0, 100% 100%, 0 100%) }
+
+@media (width < 66rem) {
+  .plot { min-height: 21rem }
+}

@@ -7,7 +7,7 @@ h1 img { width: 2rem; height: 2rem }
 .segmented [aria-pressed="true"] { background: var(--line); color: var(--ink) }
 
 .cluster { display: flex; align-items: center; white-space: nowrap }
-.tools { margin-left: auto }
+.tools { margin-left: auto; gap: 0.15rem }
 
 @media (width < 44rem) {
   header { padding-block: 0.5rem 0.2rem; column-gap: 0 }

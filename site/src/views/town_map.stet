@@ -36,6 +36,13 @@ pub view TownMap() {
     draw_streets(@streets.fresh_pen(plan.side) else return)
   }
 
+  // On a phone, the last move is made well below the map.
+  task bring_traffic_into_view {
+    run while replay.is_playing
+
+    Window.scroll_into_view("streets")
+  }
+
   <div class="map" role="group" aria-label="Map">
     <canvas aria-hidden="true" on.mount={@scenery.attach(element)}></canvas>
     <canvas id="streets" aria-hidden="true" on.mount={@streets.attach(element)}></canvas>
