@@ -13,6 +13,7 @@ pub const shops: List<Shop> = [
 const couriers: List<Text> = [
   "Rosa", "Theo", "Uma", "Wen", "Yara", "Zeke", "Sami", "Vera", "Quinn", "Tariq", "Ravi", "Suki",
   "Willa", "Yusuf", "Zora", "Ximena", "Rafa", "Tove", "Vik", "Ulla", "Sol", "Remy", "Tess", "Wyn",
+  "Yuki", "Zane", "Rune", "Seb", "Tilda", "Viggo", "Uri", "Ximo",
 ]
 
 pub fn courier(index: Size) -> Text { couriers.get(index) else "Courier {index + 1}" }
