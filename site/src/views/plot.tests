@@ -104,6 +104,15 @@ test "a press on a label, a press between strips and a touch that's cut off writ
   expect tab.texts(css(".verdict")) == ["Uma’s trip is still possible."]
 }
 
+test "a key that selects something else ends a slide, and nothing is written" {
+  tab = open_uma()
+  press(tab, 4.0, 1.0)
+  tab.press("right")
+  point(tab, 6.0, 1.0)
+  tab.pointer_up()
+  expect note_at(tab, "E") == "Unknown" and note_at(tab, "F") == "Unknown"
+}
+
 test "resting the pointer on a beat tries it in the diagram" {
   tab = open_uma()
   tab.click("Junction E")
