@@ -1,3 +1,4 @@
+import ./deduce { is_possible }
 import ./town { District }
 
 type Small = Int where 0 <= it < 16
@@ -12,7 +13,7 @@ test "from any notes, following the hints solves the puzzle" (
   for (at, mark) in scribbles { notes[at % notes.size].apply(mark) }
   var hints = 0
   while find(puzzle, notes.map(note => note.options())) is some(hint) {
-    expect_honest(hint, puzzle, notes[hint.junction])
+    expect_honest(hint, puzzle, notes)
     marks = hint.marks(notes[hint.junction])
     for mark in marks { notes[hint.junction].apply(mark) }
 
@@ -24,10 +25,15 @@ test "from any notes, following the hints solves the puzzle" (
   expect puzzle.is_solved_by(notes.filter_map(note => note.answer()))
 }
 
-fn expect_honest(hint: Hint, puzzle: Puzzle, note: Note) {
-  truth = puzzle.solution[hint.junction]
+fn expect_honest(hint: Hint, puzzle: Puzzle, notes: [Note]) {
+  (note, truth) = (notes[hint.junction], puzzle.solution[hint.junction])
   if hint.trip() is some(trip) {
     expect puzzle.trips[trip].stops.any(stop => stop.junction == hint.junction)
+  }
+
+  // A mistake that's called evident shows as a contradiction of that trip.
+  if hint.advice is :refute(refutation) and refutation.is_evident {
+    expect not is_possible(puzzle.trips[refutation.trip], notes.map(it => it.options()))
   }
 
   match hint.advice {

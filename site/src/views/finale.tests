@@ -1,6 +1,6 @@
 import test_tabs { css, open_blank_tab, open_tab, wait }
 import ../draw/colors
-import ../helpers { fill, map_color, note_at, show_solution }
+import ../helpers { color_at, fill, map_color, note_at, show_solution }
 
 with test_tabs
 
@@ -36,6 +36,20 @@ test "at a chosen time, the map has each light and each courier where they shoul
   // Zeke is waiting south of D, and Theo west of E.
   expect map_color(tab, 180.0, 446.0) == colors.courier(5)
   expect map_color(tab, 252.0, 402.0) == colors.courier(1)
+}
+
+test "the lights, the diagram and the count of deliveries keep the same time" {
+  tab = open_tab("/")
+  show_solution(tab)
+  tab.type("Time", "3.5")
+
+  // Rosa is waiting at A, two of her three blocks up, since east–west has the green until 4.
+  expect map_color(tab, 145.0, 211.0) == colors.green
+  box = tab.bounding_box(css("#diagram"))
+  (x, y) = (56.0 + (box.width - 70.0) * 0.25, 30.0 + (box.height - 78.0) / 3.0)
+  expect color_at(tab, "#diagram", x, y) == colors.ink
+  tab.type("Time", "5")
+  expect tab.texts(css("#clock")) == ["Time 5 · 2 of 6 delivered"]
 }
 
 test "the solution is only shown to someone who's sure" {

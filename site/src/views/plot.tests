@@ -27,6 +27,10 @@ test "the earliest and latest progress close in as signals are filled in" {
   expect description(tab) == "Reaches E at 1, B from 2 to 4, C from 3 to 5."
   expect color(tab, 1.5, 1.5) == colors.courier(2)
 
+  // The latest is dashed, and leaves E at 3.
+  along = [0.3, 0.35, 0.4, 0.45, 0.5, 0.55]
+  expect along.any(part => color(tab, 3.0 + part, 1.0 + part) == colors.courier(2))
+
   // The band lies between the edges, and is neither the gray past them nor the bare canvas.
   expect color(tab, 2.1, 1.4) == color(tab, 3.1, 1.4)
   expect color(tab, 3.1, 1.4) != color(tab, 4.1, 1.4) and color(tab, 5.5, 1.4) == "#000000"
@@ -54,6 +58,10 @@ test "a strip has the colors of the street that the courier comes in by" {
   expect times.map(time => color(tab, time, 2.0)) == [red, green, green, red]
   expect times.map(time => color(tab, time, 3.0)) == [green, red, red, green]
   expect color(tab, 9.5, 1.0) == colors.line
+
+  // The start is marked where east–west turns green, which is where this strip turns red.
+  (x, y) = place(tab, 13.0, 2.0)
+  expect color_at(tab, "#diagram", x, y + 14.0) == colors.amber
 }
 
 fn point(tab: BrowserTab, time: F64, distance: F64) {

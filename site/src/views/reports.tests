@@ -18,6 +18,7 @@ test "each report gives its times, its route and where the courier complained" {
 test "the map has just the selected courier's route" {
   tab = open_tab("/")
   expect map_color(tab, 167.0, 280.0) == colors.courier(0)
+  expect map_color(tab, 208.0, 234.0) == colors.complaint
   pick(tab, "Yara")
   expect map_color(tab, 167.0, 280.0) == "#000000"
   expect map_color(tab, 433.0, 280.0) == colors.courier(4)
