@@ -31,6 +31,7 @@ pub fn Puzzle.new(district: District, number: Int) -> Puzzle {
   solution: List<Beat> = List.filled_by(district.junction_count(), _ => rng.below(cycle))
   var trips = List<Trip>(), options = List.filled(solution.size, all_beats)
   while not options.all(starts => starts.size == 1) {
+    // Any timing that explains the trips stays open, so once one is left, it's the only one.
     invariant options.size == solution.size and explains(solution, trips)
     invariant every timing: List<Beat> {
       if timing.size == solution.size and explains(timing, trips) { leaves_open(options, timing) }
@@ -84,6 +85,7 @@ fn random_trip(district: District, solution: [Beat], edit rng: Rng) -> Trip {
   silent = Trip { departure: rng.below(departure_span), arrival: 0, stops, origin, destination }
   var trip = Trip { ..silent, arrival: silent.time_at(stops.size, solution) }
   for index in 0..stops.size {
+    // Only the complaints change, and each is true of the silent ride.
     invariant is_same_ride(trip, silent) and trip.arrival == silent.time_at(stops.size, solution)
     invariant every at in 0..stops.size {
       trip.stops[at].complaint.allows(silent.wait_at(at, solution))
