@@ -58,8 +58,9 @@ puzzle ever finishes, or that nothing panics.
 ## What's only tested
 
 - Puzzles get made, with routes that follow the streets, and can be solved one trip at a time.
-- What a trip rules out, and the diagram's times, are exact. They're compared with a separate model
-  that tries every timing of a three-junction trip.
+- The definition of "explains" that the proofs use is right, and what a trip rules out and the
+  diagram's times are exact. They're compared with a separate model that tries every open timing of
+  a three-junction trip.
 - Following the hints solves the puzzle, from generated notes that may be wrong.
 - The page itself: its words and figures, chosen pixels of the map and the diagram, dragging, the
   keys, undo, saving, two tabs at once, and a phone's layout.

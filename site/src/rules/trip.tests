@@ -1,3 +1,5 @@
+import ./helpers { Sample, every_ride }
+
 // With the timing [3, 0], this courier waits from 1 to 3, meets a green on 4, and arrives on 5.
 fn errand(first: Complaint, second: Complaint = :nothing, arrival: Int = 5) -> Trip {
   stops: List<Stop> = [
@@ -26,3 +28,12 @@ test "a timing has to explain each complaint" {
 }
 
 expect not errand(:nothing).fits([3])
+
+// Every claim about a puzzle rests on `fits`, so it's checked against the model too.
+test "a timing fits just when the model's courier rides as reported" (sample: Sample) {
+  trip = sample.trip()
+  for ride in every_ride(trip, sample.options()) {
+    expect trip.schedule(ride.timing) == ride.times
+    expect trip.fits(ride.timing) == ride.is_as_reported
+  }
+}
