@@ -15,3 +15,6 @@ button {
 @media (hover: hover) {
   button:hover { background: #ffffff14 }
 }
+
+/* The focus ring goes round the junction's letter, and not through it. */
+button:focus-visible { width: 18%; height: 18% }
