@@ -1,3 +1,7 @@
+import codec
+import sha256
+import ./trip { Stop }
+
 test "every puzzle can be solved one trip at a time" (district: District, number: u32) {
   puzzle = Puzzle(district, number)
   var options = List.filled(district.junction_count(), all_beats)
@@ -17,4 +21,49 @@ test "of all 1,296 timings of the Old Town, one explains the trips" {
   puzzle = Puzzle(:village, each(1..=10))
   timings: List<List<Beat>> = List.filled_by(1296, n => [n % 6, n / 6 % 6, n / 36 % 6, n / 216])
   expect timings.filter(timing => explains(timing, puzzle.trips)) == [puzzle.solution]
+}
+
+fn describe_stop(stop: Stop) -> Text {
+  street = if stop.street == :east_west { "ew" } else { "ns" }
+  complaint = match stop.complaint {
+    :nothing => ""
+    :stopped => "!"
+    :waited(beats) => "!{beats}"
+  }
+
+  "{stop.junction}{street}{complaint}"
+}
+
+// All that a player is told, and the answer. "3ns!2" is a complaint of two beats at junction 3, on
+// its north–south street.
+fn describe(puzzle: Puzzle) -> Text {
+  var lines: List<Text> = ["starts {puzzle.solution.map(start => "{start}").join(" ")}"]
+  for trip in puzzle.trips {
+    stops = trip.stops.map(describe_stop).join(" ")
+    lines.push(
+      "shop {trip.origin} at {trip.departure}, {stops}, shop {trip.destination} at {trip.arrival}"
+    )
+  }
+
+  lines.join("\n")
+}
+
+fn fingerprint(district: District) -> Text {
+  numbers = List.filled_by(25, at => at + 1) + [1000, 999_999]
+  puzzles = numbers.map(number => describe(Puzzle(district, number)))
+  codec.hex(sha256.sha256(puzzles.join("\n\n"))[..8])
+}
+
+// The fingerprints were taken from the published puzzles. If they change, mend the generator.
+test "a number keeps its routes, its complaints and its solution" {
+  expect District.all.map(fingerprint)
+    == ["521df88ac92b19e7", "ac2c40a091c363fb", "84c1dc3ad65a39eb", "18506666c6bf4a1a"]
+  expect describe(Puzzle(:market, 7)) == """
+    starts 4 3 3 1 3 5
+    shop 3 at 10, 2ew 1ew!3 0ew, shop 0 at 17
+    shop 0 at 10, 0ns!2 3ns!, shop 7 at 17
+    shop 9 at 2, 0ew! 1ew 4ns 3ew, shop 8 at 8
+    shop 3 at 2, 2ew 5ns 4ew 1ns, shop 1 at 7
+    shop 5 at 5, 5ns!2 4ew 1ns, shop 1 at 13
+    """
 }

@@ -38,3 +38,12 @@ test "a report is marked as the notes explain it or contradict it" {
   expect tab.is_visible("Too late: Yara couldn’t arrive until 6, but did at 3.")
   expect tab.texts(css(".report:has(.clash) strong")) == ["Yara"]
 }
+
+// The page makes its puzzles in JavaScript, and the tests that pin them run as native code.
+test "the browser makes the same puzzle from the last number" {
+  tab = open_tab("/?district=downtown&puzzle=999999")
+  expect tab.texts(css(".times")).join(", ")
+    == "7 → 24, 0 → 4, 6 → 12, 4 → 15, 5 → 11, 2 → 11, 0 → 9, 7 → 21, 7 → 16, 6 → 20, 7 → 18, 2 → 7"
+  expect tab.texts(css(".complaint")).join("") == "NKLPHJIGMNKPCBFE"
+  expect tab.texts(css("#report-0 .stop")) == ["N", "J", "K", "L", "P"]
+}
