@@ -6,8 +6,10 @@ test "a trip rules out just the beats that no timing can square with it" (sample
   rides = every_ride(trip, options).filter(ride => ride.is_as_reported)
   expect is_possible(trip, options) == not rides.is_empty()
   for at, starts in options {
+    is_on_route = trip.stops.any(stop => stop.junction == at)
     for start in starts {
-      expect rules_out(trip, options, at, start) == rides.all(ride => ride.timing[at] != start)
+      is_used = rides.any(ride => ride.timing[at] == start or not is_on_route)
+      expect rules_out(trip, options, at, start) == not is_used
     }
   }
 }

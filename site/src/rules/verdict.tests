@@ -1,3 +1,4 @@
+import ./helpers { Ride, Sample, every_ride }
 import ./trip { Complaint, Stop }
 
 // The courier gets to the only light on 1, so it has to start on 3.
@@ -12,3 +13,32 @@ expect judge_starts([1, 2]) == :clash(:too_early(3))
 expect judge_starts([4]) == :clash(:too_late(5))
 expect judge_starts([2, 4]) == :clash(:mismatch)
 expect judge_starts([0], complaint: :stopped) == :clash(:complaint(0))
+
+fn modeled_verdict(trip: Trip, rides: [Ride]) -> Verdict {
+  if rides.any(ride => ride.is_as_reported) {
+    return if rides.size == 1 { :explained } else { :open }
+  }
+
+  // The complaint to blame is the one at which the last of the rides goes wrong.
+  slips = rides.filter_map(ride => ride.first_slip)
+  if slips.size == rides.size and slips.max() is some(stop) { return :clash(:complaint(stop)) }
+
+  arrivals = rides.map(ride => ride.times[trip.stops.size]).sorted()
+  (earliest, latest) = (arrivals[0], arrivals[arrivals.size - 1])
+  if latest < trip.arrival { return :clash(:too_early(latest)) }
+  if earliest > trip.arrival { return :clash(:too_late(earliest)) }
+  :clash(:mismatch)
+}
+
+test "a report's mark and its reason are those that trying every timing gives" (sample: Sample) {
+  (trip, options) = (sample.trip(), sample.options())
+  match modeled_verdict(trip, every_ride(trip, options)) {
+    // Each kind has its own expect, so that the summary tells if no sample reached one.
+    :open => expect judge(trip, options) == :open
+    :explained => expect judge(trip, options) == :explained
+    :clash(:too_early(latest)) => expect judge(trip, options) == :clash(:too_early(latest))
+    :clash(:too_late(earliest)) => expect judge(trip, options) == :clash(:too_late(earliest))
+    :clash(:complaint(stop)) => expect judge(trip, options) == :clash(:complaint(stop))
+    :clash(:mismatch) => expect judge(trip, options) == :clash(:mismatch)
+  }
+}
