@@ -16,6 +16,9 @@ pub type Puzzle {
   pub readonly solution: List<Beat>,
 }
   claim @solution.size == @district.junction_count()
+  claim every trip in @trips {
+    @district.follows_streets(trip.origin, trip.stops, trip.destination)
+  }
   // Every courier tells the truth.
   claim explains(@solution, @trips)
   // No other timing explains them all.
@@ -33,6 +36,10 @@ pub fn Puzzle.new(district: District, number: Int) -> Puzzle {
   while not options.all(starts => starts.size == 1) {
     // Any timing that explains the trips stays open, so once one is left, it's the only one.
     invariant options.size == solution.size and explains(solution, trips)
+    invariant every trip in trips {
+      district.follows_streets(trip.origin, trip.stops, trip.destination)
+    }
+
     invariant every timing: List<Beat> {
       if timing.size == solution.size and explains(timing, trips) { leaves_open(options, timing) }
     }
@@ -62,7 +69,9 @@ fn telling_trip(
   options: [List<Beat>],
   edit rng: Rng,
 ) -> Trip? {
-  claim if result is some(trip) { trip.fits(solution) }
+  claim if result is some(trip) {
+    trip.fits(solution) and district.follows_streets(trip.origin, trip.stops, trip.destination)
+  }
 
   var best: Trip? = none, fewest_left = count_open(options)
   for _ in 0..auditions {
@@ -80,6 +89,7 @@ fn telling_trip(
 
 fn random_trip(district: District, solution: [Beat], edit rng: Rng) -> Trip {
   claim result.fits(solution)
+  claim district.follows_streets(result.origin, result.stops, result.destination)
 
   Route { origin, stops, destination } = district.random_route(edit rng)
   silent = Trip { departure: rng.below(departure_span), arrival: 0, stops, origin, destination }
@@ -87,6 +97,7 @@ fn random_trip(district: District, solution: [Beat], edit rng: Rng) -> Trip {
   for index in 0..stops.size {
     // Only the complaints change, and each is true of the silent ride.
     invariant is_same_ride(trip, silent) and trip.arrival == silent.time_at(stops.size, solution)
+    invariant trip.origin == origin and trip.destination == destination
     invariant every at in 0..stops.size {
       trip.stops[at].complaint.allows(silent.wait_at(at, solution))
     }

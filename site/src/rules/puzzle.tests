@@ -9,6 +9,26 @@ test "every puzzle can be solved one trip at a time" (district: District, number
   expect options == puzzle.solution.map(start => List.filled(1, start))
 }
 
+// The map draws `route_of`, and the claims don't reach that.
+test "a puzzle's trips follow the streets of the map" (district: District, number: u32) {
+  for trip in Puzzle(district, number).trips {
+    spots = district.route_of(trip)
+    expect 1 <= trip.stops.size <= district.most_stops
+    expect spots.size == trip.stops.size + 2 and Set.of(spots).size == spots.size
+    for at, spot in spots {
+      is_junction = 0 <= spot.column < district.columns and 0 <= spot.row < district.rows
+      expect is_junction == (0 < at < spots.size - 1)
+      if at > 0 { expect spot.is_beside(spots[at - 1]) }
+    }
+
+    for at, stop in trip.stops {
+      (from, to) = (spots[at], spots[at + 1])
+      expect stop.junction == to.row * district.columns + to.column
+      expect (stop.street == :north_south) == (from.column == to.column)
+    }
+  }
+}
+
 // Links and saved notes name a puzzle by its number, so a change here would spoil them.
 test "a number keeps its puzzle" {
   arrivals = District.all.map(district => Puzzle(district, 7).trips.map(trip => trip.arrival))

@@ -15,6 +15,14 @@ pub data Trip {
   stops: List<Stop>,
   origin: Size = 0,
   destination: Size = 0,
+} where never_returns(stops)
+
+// No route passes a junction twice. So each wait depends on a signal of its own, and a search can
+// take the stops one by one.
+pub fn never_returns(stops: [Stop]) -> Bool {
+  every later in 0..stops.size {
+    every earlier in 0..later { stops[earlier].junction != stops[later].junction }
+  }
 }
 
 pub fn Complaint.allows(self, wait: Wait) -> Bool {
