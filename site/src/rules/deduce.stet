@@ -3,8 +3,38 @@
 import ./signal { Beat, Wait, all_waits, beat_at, wait_for_green }
 import ./trip { Stop, Trip }
 
+part proofs/deduce
+
 pub spec fn leaves_open(options: [List<Beat>], timing: [Beat]) -> Bool {
   options.size == timing.size and every at in 0..timing.size { options[at].has(timing[at]) }
+}
+
+// A player's notes always leave a beat at each junction.
+pub spec fn has_choices(options: [List<Beat>]) -> Bool {
+  every starts in options { starts.size > 0 }
+}
+
+// The timing is still open, and explains the trip.
+pub spec fn could_be(trip: Trip, options: [List<Beat>], timing: [Beat]) -> Bool {
+  leaves_open(options, timing) and trip.fits(timing)
+}
+
+// The timing is still open, and explains the complaints before stop number `index`.
+pub spec fn could_reach(trip: Trip, options: [List<Beat>], timing: [Beat], index: Size) -> Bool {
+  require index <= trip.stops.size
+
+  leaves_open(options, timing)
+    and trip.is_within(timing.size)
+    and every at in 0..index { trip.stops[at].complaint.allows(trip.wait_at(at, timing)) }
+}
+
+// No open timing with that start at that junction explains the trip.
+pub spec fn is_ruled_out(trip: Trip, options: [List<Beat>], junction: Size, start: Beat) -> Bool {
+  require junction < options.size
+
+  every timing: List<Beat> {
+    if could_be(trip, options, timing) { timing[junction] != start }
+  }
 }
 
 pub fn can_wait(stop: Stop, starts: [Beat], now: Beat, wait: Wait) -> Bool {
@@ -32,35 +62,34 @@ pub fn can_ride(
   )
 }
 
-// The search never overlooks a ride that really happened.
-pub proof fn finds_real_ride(
-  trip: Trip,
-  options: [List<Beat>],
-  timing: [Beat],
-  from: Size,
-  to: Size,
-) {
-  require from <= to <= trip.stops.size and leaves_open(options, timing) and trip.fits(timing)
-  claim can_ride(trip, options, from, trip.time_at(from, timing), to, trip.time_at(to, timing))
-
-  if from < to { finds_real_ride(trip, options, timing, from + 1, to) }
-}
-
 pub fn is_possible(trip: Trip, options: [List<Beat>]) -> Bool {
   require trip.is_within(options.size)
   claim every timing: List<Beat> {
-    if leaves_open(options, timing) and trip.fits(timing) { result }
+    if could_be(trip, options, timing) { result }
+  }
+
+  claim if result and has_choices(options) {
+    any timing: List<Beat> { could_be(trip, options, timing) }
   }
 
   prove every timing: List<Beat> {
-    if leaves_open(options, timing) and trip.fits(timing) {
+    if could_be(trip, options, timing) {
       can_ride(trip, options, 0, trip.departure + 1, trip.stops.size, trip.arrival)
     }
   } by {
     finds_real_ride(trip, options, timing, 0, trip.stops.size)
   }
 
-  can_ride(trip, options, 0, trip.departure + 1, trip.stops.size, trip.arrival)
+  is_found = can_ride(trip, options, 0, trip.departure + 1, trip.stops.size, trip.arrival)
+  prove if is_found and has_choices(options) {
+    could_be(
+      trip,
+      options,
+      steered(trip, options, first_timing(options), 0, trip.stops.size, trip.arrival),
+    )
+  }
+
+  is_found
 }
 
 pub fn supposing(take options: List<List<Beat>>, junction: Size, start: Beat) -> List<List<Beat>> {
@@ -71,9 +100,10 @@ pub fn supposing(take options: List<List<Beat>>, junction: Size, start: Beat) ->
 pub fn rules_out(trip: Trip, options: [List<Beat>], junction: Size, start: Beat) -> Bool {
   require trip.is_within(options.size) and junction < options.size
 
-  // A beat that could be the right one is never ruled out.
-  claim every timing: List<Beat> {
-    if result and leaves_open(options, timing) and trip.fits(timing) { timing[junction] != start }
+  // A beat that could be the right one is never ruled out, and every other is.
+  claim if result { is_ruled_out(trip, options, junction, start) }
+  claim if has_choices(options) and options[junction].has(start) and not result {
+    not is_ruled_out(trip, options, junction, start)
   }
 
   not is_possible(trip, supposing(options, junction, start))
