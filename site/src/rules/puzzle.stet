@@ -3,7 +3,7 @@ import random { Rng }
 import ./deduce { count_open, leaves_open, narrow, settle }
 import ./signal { Beat, Wait, all_beats, cycle }
 import ./town { District, Route }
-import ./trip { Complaint, Trip }
+import ./trip { Complaint, Trip, complaints_take_no_time, is_same_ride }
 
 // Everyone sets off within two cycles, so that they're on the streets together.
 const departure_span = 2 * cycle
@@ -115,18 +115,4 @@ fn grumble(wait: Wait, candor: F64, edit rng: Rng) -> Complaint {
 
   if wait == 0 or not rng.chance(candor) { return :nothing }
   if rng.chance(chance_of_exact_complaint) { :waited(wait) } else { :stopped }
-}
-
-spec fn is_same_ride(a: Trip, b: Trip) -> Bool {
-  a.departure == b.departure and a.stops.size == b.stops.size and every at in 0..a.stops.size {
-    a.stops[at].junction == b.stops[at].junction and a.stops[at].street == b.stops[at].street
-  }
-}
-
-proof fn complaints_take_no_time(a: Trip, b: Trip, timing: [Beat], last: Size) {
-  require is_same_ride(a, b) and b.is_within(timing.size) and last <= a.stops.size
-  claim a.is_within(timing.size)
-  claim every at in 0..=last { a.time_at(at, timing) == b.time_at(at, timing) }
-
-  if last > 0 { complaints_take_no_time(a, b, timing, last - 1) }
 }

@@ -72,3 +72,17 @@ pub fn Trip.fits(self, timing: [Beat]) -> Bool {
 
   @time_at(@stops.size, timing) == @arrival
 }
+
+pub spec fn is_same_ride(a: Trip, b: Trip) -> Bool {
+  a.departure == b.departure and a.stops.size == b.stops.size and every at in 0..a.stops.size {
+    a.stops[at].junction == b.stops[at].junction and a.stops[at].street == b.stops[at].street
+  }
+}
+
+pub proof fn complaints_take_no_time(a: Trip, b: Trip, timing: [Beat], last: Size) {
+  require is_same_ride(a, b) and b.is_within(timing.size) and last <= a.stops.size
+  claim a.is_within(timing.size)
+  claim every at in 0..=last { a.time_at(at, timing) == b.time_at(at, timing) }
+
+  if last > 0 { complaints_take_no_time(a, b, timing, last - 1) }
+}

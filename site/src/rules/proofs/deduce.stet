@@ -30,12 +30,12 @@ pub spec fn steered(
   timing: [Beat],
   from: Size,
   to: Size,
-  goal: Size,
+  goal: Int,
 ) -> [Beat] {
   opaque
 
   require from <= to <= trip.stops.size and could_reach(trip, options, timing, from)
-  require can_ride(trip, options, from, trip.time_at(from, timing), to, goal)
+  require goal >= 0 and can_ride(trip, options, from, trip.time_at(from, timing), to, goal)
   decreases to - from
   claim could_reach(trip, options, result, to) and trip.time_at(to, result) == goal
   claim every at in 0..=from { trip.time_at(at, result) == trip.time_at(at, timing) }
