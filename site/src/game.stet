@@ -35,7 +35,7 @@ pub live tried_options = if @trial is some(beat) {
 }
 
 pub live verdicts = @puzzle.trips.map(it => verdict.judge(it, @options))
-pub live is_solved = @puzzle.is_solved_by(@notes.filter_map(note => note.answer()))
+pub live is_solved = @puzzle.is_solved_by(@notes)
 pub live is_blank = @notes.all(note => note == Note())
 pub live can_undo = @history.can_undo()
 pub live can_redo = @history.can_redo()

@@ -22,7 +22,7 @@ test "from any notes, following the hints solves the puzzle" (
     expect hints <= 7 * notes.size
   }
 
-  expect puzzle.is_solved_by(notes.filter_map(note => note.answer()))
+  expect puzzle.is_solved_by(notes)
 }
 
 fn expect_honest(hint: Hint, puzzle: Puzzle, notes: [Note]) {

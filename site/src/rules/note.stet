@@ -1,6 +1,6 @@
 // What the player has written at one junction.
 import json { Json }
-import ./signal { Beat, all_beats }
+import ./signal { Beat, all_beats, never_repeats }
 
 // A beat that's filled in hides the crossings-out and keeps them, so a guess can be taken back.
 pub type Note { filled: Beat? = none, crossed_out: List<Beat> = [] }
@@ -12,14 +12,27 @@ pub type Mark = fill(Beat) | toggle_fill(Beat) | toggle_cross(Beat) | clear
 
 pub fn Note.new() -> Note { Note {} }
 
+// The beat is the one that's filled in, or else none is and this one isn't crossed out.
+pub spec fn Note.allows(self, beat: Beat) -> Bool {
+  @filled == beat or (@filled is none and not @crossed_out.has(beat))
+}
+
+pub spec fn Note.allows_only(self, beat: Beat) -> Bool {
+  every other: Beat { @allows(other) == (other == beat) }
+}
+
 pub fn Note.options(self) -> List<Beat> {
   claim not result.is_empty()
+  claim every beat: Beat { result.has(beat) == @allows(beat) }
+  claim never_repeats(result)
 
   if @filled is some(beat) { [beat] } else { all_beats.filter(beat => not @crossed_out.has(beat)) }
 }
 
 // Crossing out five beats is as good as filling in the sixth.
 pub fn Note.answer(self) -> Beat? {
+  claim every beat: Beat { (result == beat) == @allows_only(beat) }
+
   if @options() is [only] { only } else { none }
 }
 

@@ -1,6 +1,7 @@
 // Makes a puzzle: a hidden timing, and enough trips to deduce it.
 import random { Rng }
 import ./deduce { count_open, leaves_open, narrow, settle }
+import ./note { Note }
 import ./signal { Beat, Wait, all_beats, cycle }
 import ./town { District, Route }
 import ./trip { Complaint, Trip, complaints_take_no_time, is_same_ride }
@@ -55,11 +56,22 @@ pub fn Puzzle.new(district: District, number: Int) -> Puzzle {
   Puzzle { district, trips, solution }
 }
 
-pub fn Puzzle.is_solved_by(self, answers: List<Beat>) -> Bool {
-  // The player wins by explaining every trip, and no answer that does so is turned away.
-  claim result == (answers.size == @district.junction_count() and explains(answers, @trips))
+// The notes leave just this timing.
+pub spec fn spells_out(notes: [Note], timing: [Beat]) -> Bool {
+  notes.size == timing.size and every at, note in notes { note.allows_only(timing[at]) }
+}
 
-  answers == @solution
+pub fn Puzzle.is_solved_by(self, notes: [Note]) -> Bool {
+  // The player wins by explaining every trip, and no answer that does so is turned away.
+  claim result == any timing: List<Beat> {
+    timing.size == @district.junction_count()
+      and spells_out(notes, timing)
+      and explains(timing, @trips)
+  }
+
+  claim result == spells_out(notes, @solution)
+
+  notes.size == @solution.size and every at, note in notes { note.answer() == @solution[at] }
 }
 
 // Of a few random trips, the one that rules out the most. It's none if they rule out nothing.

@@ -87,3 +87,19 @@ test "a number keeps its routes, its complaints and its solution" {
     shop 5 at 5, 5ns!2 4ew 1ns, shop 1 at 13
     """
 }
+
+test "the last junction can be filled in or whittled down, and nothing less wins" {
+  puzzle = Puzzle(:village, 7)
+  var notes = List.filled(4, Note())
+  for at, start in [4, 1, 5] { notes[at].apply(:fill(start)) }
+  for beat in 0..5 {
+    expect not puzzle.is_solved_by(notes)
+    notes[3].apply(:toggle_cross(beat))
+  }
+
+  expect puzzle.is_solved_by(notes)
+  notes[3].apply(:fill(2))
+  expect not puzzle.is_solved_by(notes)
+  notes[3].apply(:fill(5))
+  expect puzzle.is_solved_by(notes)
+}

@@ -10,6 +10,12 @@ pub type Wait = Int where 0 <= it <= half_cycle
 pub const all_beats: List<Beat> = [0, 1, 2, 3, 4, 5]
 pub const all_waits: List<Wait> = [0, 1, 2, 3]
 
+pub spec fn never_repeats(beats: [Beat]) -> Bool {
+  every later in 0..beats.size {
+    every earlier in 0..later { beats[earlier] != beats[later] }
+  }
+}
+
 pub table Street | label: Str {
   east_west      | "east–west"
   north_south    | "north–south"
