@@ -37,6 +37,24 @@ pub spec fn is_ruled_out(trip: Trip, options: [List<Beat>], junction: Size, star
   }
 }
 
+// The trip rules out none of the open beats on its route.
+pub spec fn is_spent(trip: Trip, options: [List<Beat>]) -> Bool {
+  trip.is_within(options.size) and every stop in trip.stops {
+    every start in options[stop.junction] { not is_ruled_out(trip, options, stop.junction, start) }
+  }
+}
+
+// A player who reads one trip at a time can get no further.
+pub spec fn is_stuck(trips: [Trip], options: [List<Beat>]) -> Bool {
+  every trip in trips { is_spent(trip, options) }
+}
+
+pub spec fn is_inside(inner: [List<Beat>], outer: [List<Beat>]) -> Bool {
+  inner.size == outer.size and every at, starts in inner {
+    every start in starts { outer[at].has(start) }
+  }
+}
+
 pub fn can_wait(stop: Stop, starts: [Beat], now: Beat, wait: Wait) -> Bool {
   stop.complaint.allows(wait)
     and starts.any(start => wait_for_green(start, stop.street, now) == wait)
@@ -117,8 +135,18 @@ pub fn narrow(trip: Trip, edit options: List<List<Beat>>) {
     if leaves_open(old options, timing) and trip.fits(timing) { leaves_open(options, timing) }
   }
 
+  claim every stuck: List<List<Beat>> {
+    if is_inside(stuck, old options) and is_spent(trip, stuck) { is_inside(stuck, options) }
+  }
+
   for stop in trip.stops {
     at = stop.junction
+    prove every stuck: List<List<Beat>> {
+      if is_inside(stuck, options) and is_spent(trip, stuck) {
+        every start in stuck[at] { not is_ruled_out(trip, options, at, start) }
+      }
+    }
+
     options[at] = options[at].filter(start => not rules_out(trip, options, at, start))
   }
 }
@@ -131,6 +159,11 @@ pub fn settle(trips: [Trip], edit options: List<List<Beat>>) {
     if leaves_open(old options, timing) and trips.all(trip => trip.fits(timing)) {
       leaves_open(options, timing)
     }
+  }
+
+  // It gets no further than a player would, in whatever order they read the trips.
+  claim every stuck: List<List<Beat>> {
+    if is_inside(stuck, old options) and is_stuck(trips, stuck) { is_inside(stuck, options) }
   }
 
   loop {

@@ -1,6 +1,6 @@
 // Makes a puzzle: a hidden timing, and enough trips to deduce it.
 import random { Rng }
-import ./deduce { count_open, leaves_open, narrow, settle }
+import ./deduce { count_open, is_inside, is_stuck, leaves_open, narrow, settle }
 import ./note { Note }
 import ./signal { Beat, Wait, all_beats, cycle }
 import ./town { District, Route }
@@ -26,6 +26,14 @@ pub type Puzzle {
   claim every timing: List<Beat> {
     if timing.size == @solution.size and explains(timing, @trips) { timing == @solution }
   }
+  // Nobody has to guess: until only the solution is left, some one trip rules out another beat.
+  claim every options: List<List<Beat>> {
+    if options.size == @solution.size and is_stuck(@trips, options) {
+      every at, starts in options {
+        every start in starts { start == @solution[at] }
+      }
+    }
+  }
 
 pub fn explains(timing: [Beat], trips: [Trip]) -> Bool { trips.all(trip => trip.fits(timing)) }
 
@@ -43,6 +51,10 @@ pub fn Puzzle.new(district: District, number: Int) -> Puzzle {
 
     invariant every timing: List<Beat> {
       if timing.size == solution.size and explains(timing, trips) { leaves_open(options, timing) }
+    }
+
+    invariant every stuck: List<List<Beat>> {
+      if stuck.size == solution.size and is_stuck(trips, stuck) { is_inside(stuck, options) }
     }
 
     trip = telling_trip(district, solution, options, edit rng) else continue
