@@ -185,13 +185,51 @@ pub proof fn shows_real_ride(trip: Trip, options: [List<Beat>], timing: [Beat], 
 
 pub data Passage { reached: Int, left: Int }
 
+// Some open timing explains the report, and has the courier stand at that stop for just that long.
+pub spec fn is_passage(trip: Trip, options: [List<Beat>], index: Size, passage: Passage) -> Bool {
+  require index < trip.stops.size and trip.is_within(options.size)
+
+  any timing: List<Beat> {
+    could_be(trip, options, timing)
+      and trip.time_at(index, timing) == passage.reached
+      and trip.time_at(index + 1, timing) == passage.left + 1
+  }
+}
+
 // Each way that the courier could have got through one stop, and still be telling the truth.
 pub fn passages(trip: Trip, options: [List<Beat>], index: Size) -> List<Passage> {
+  require index < trip.stops.size and trip.is_within(options.size)
+  claim every passage: Passage {
+    if has_choices(options) {
+      result.has(passage) == is_passage(trip, options, index, passage)
+    }
+  } by {
+    passage_is_exact(trip, options, index, passage)
+  }
+
   stop = trip.stops[index]
   onward = reported_times(trip, options, index + 1)
   var found = List<Passage>()
-  for reached in reported_times(trip, options, index) {
-    for wait in all_waits {
+  times = reported_times(trip, options, index)
+  for at, reached in times {
+    invariant every passage: Passage {
+      found.has(passage)
+        == (times[..at].has(passage.reached)
+          and can_pass(stop, options[stop.junction], passage)
+          and onward.has(passage.left + 1))
+    }
+
+    spec before = found
+    for tried, wait in all_waits {
+      invariant every passage: Passage {
+        found.has(passage)
+          == (before.has(passage)
+            or (passage.reached == reached
+              and passage.left < reached + tried
+              and can_pass(stop, options[stop.junction], passage)
+              and onward.has(passage.left + 1)))
+      }
+
       if not can_wait(stop, options[stop.junction], beat_at(reached), wait) { continue }
       if onward.has(reached + wait + 1) { found.push(Passage { reached, left: reached + wait }) }
     }

@@ -70,3 +70,37 @@ proof fn report_is_exact(trip: Trip, options: [List<Beat>], index: Size, time: I
     prove could_be(trip, options, steered(trip, options, timing, index, end, trip.arrival))
   }
 }
+
+spec fn can_pass(stop: Stop, starts: [Beat], passage: Passage) -> Bool {
+  wait = passage.left - passage.reached
+  0 <= wait <= 3 and can_wait(stop, starts, beat_at(passage.reached), wait)
+}
+
+// A ride to a stop, a wait there and a ride onward can come from three timings, and join into one.
+proof fn passage_is_exact(trip: Trip, options: [List<Beat>], index: Size, passage: Passage) {
+  require index < trip.stops.size and trip.is_within(options.size)
+
+  spec stop = trip.stops[index]
+  spec has_parts = is_reported(trip, options, index, passage.reached)
+    and can_pass(stop, options[stop.junction], passage)
+    and is_reported(trip, options, index + 1, passage.left + 1)
+  claim is_passage(trip, options, index, passage) == has_parts
+
+  prove every timing: List<Beat> {
+    if has_parts
+        and could_be(trip, options, timing)
+        and trip.time_at(index, timing) == passage.reached {
+      is_passage(trip, options, index, passage)
+    }
+  } by {
+    report_is_exact(trip, options, index + 1, passage.left + 1)
+    prove can_ride(trip, options, index + 1, passage.left + 1, index + 1, passage.left + 1)
+    prove can_ride(trip, options, index, passage.reached, index + 1, passage.left + 1)
+    spec through = steered(trip, options, timing, index, index + 1, passage.left + 1)
+    prove could_be(
+      trip,
+      options,
+      steered(trip, options, through, index + 1, trip.stops.size, trip.arrival),
+    )
+  }
+}
