@@ -10,9 +10,7 @@ pub spec fn leaves_open(options: [List<Beat>], timing: [Beat]) -> Bool {
 }
 
 // A player's notes always leave a beat at each junction.
-pub spec fn has_choices(options: [List<Beat>]) -> Bool {
-  every starts in options { starts.size > 0 }
-}
+pub fn has_choices(options: [List<Beat>]) -> Bool { options.all(starts => starts.size > 0) }
 
 // The timing is still open, and explains the trip.
 pub spec fn could_be(trip: Trip, options: [List<Beat>], timing: [Beat]) -> Bool {
@@ -28,12 +26,18 @@ pub spec fn could_reach(trip: Trip, options: [List<Beat>], timing: [Beat], index
     and every at in 0..index { trip.stops[at].complaint.allows(trip.wait_at(at, timing)) }
 }
 
-// No open timing with that start at that junction explains the trip.
+// With that start at that junction, no choice of open beats at the others explains the trip.
 pub spec fn is_ruled_out(trip: Trip, options: [List<Beat>], junction: Size, start: Beat) -> Bool {
   require junction < options.size
 
   every timing: List<Beat> {
-    if could_be(trip, options, timing) { timing[junction] != start }
+    if tries(timing, options, junction, start) { not trip.fits(timing) }
+  }
+}
+
+pub spec fn tries(timing: [Beat], options: [List<Beat>], junction: Size, start: Beat) -> Bool {
+  timing.size == options.size and every at in 0..timing.size {
+    if at == junction { timing[at] == start } else { options[at].has(timing[at]) }
   }
 }
 
@@ -120,9 +124,7 @@ pub fn rules_out(trip: Trip, options: [List<Beat>], junction: Size, start: Beat)
 
   // A beat that could be the right one is never ruled out, and every other is.
   claim if result { is_ruled_out(trip, options, junction, start) }
-  claim if has_choices(options) and options[junction].has(start) and not result {
-    not is_ruled_out(trip, options, junction, start)
-  }
+  claim if has_choices(options) and not result { not is_ruled_out(trip, options, junction, start) }
 
   not is_possible(trip, supposing(options, junction, start))
 }

@@ -1,9 +1,10 @@
 // Finds the trip that rules out a timing. A mistake comes first, since nothing sound follows from
 // it.
-import ./deduce { rules_out }
+import ./deduce { has_choices, is_ruled_out, is_stuck, rules_out, tries }
+import ./honesty { are_notes_on, is_evident_from, is_exact_deduction, is_honest, keeps_right_notes }
 import ./note { Mark, Note }
 import ./progress { Passage, passages }
-import ./puzzle { Puzzle }
+import ./puzzle { Puzzle, explains }
 import ./signal { Beat, all_beats }
 
 pub data Deduction {
@@ -45,6 +46,16 @@ pub fn Hint.outlasts(self, junction: Size, note: Note, mark: Mark) -> Bool {
 }
 
 pub fn find(puzzle: Puzzle, options: [List<Beat>]) -> Hint? {
+  require are_notes_on(puzzle, options)
+  claim if result is some(hint) { is_honest(hint, puzzle, options) }
+
+  // There's always a hint, until the notes leave only the solution.
+  claim never panics except ["deep recursion"]
+  claim terminates
+  claim (result is none) == every at, starts in options {
+    every start in starts { start == puzzle.solution[at] }
+  }
+
   mistakes = indexes(options.size).filter(at => not options[at].has(puzzle.solution[at]))
   if mistakes.is_empty() { return easiest_deduction(puzzle, options) }
   corrections =
@@ -53,18 +64,54 @@ pub fn find(puzzle: Puzzle, options: [List<Beat>]) -> Hint? {
 }
 
 fn correct(puzzle: Puzzle, options: [List<Beat>], junction: Size) -> Advice {
+  require are_notes_on(puzzle, options) and junction < options.size
+  require not options[junction].has(puzzle.solution[junction])
+  claim is_honest(Hint { junction, advice: result }, puzzle, options)
+
   [beat] = options[junction] else return :restore
 
   // The player's other mistakes are set aside, so that the hint doesn't rest on them.
   sound: List<List<Beat>> = indexes(options.size)
     .map(at => if options[at].has(puzzle.solution[at]) { options[at] } else { all_beats })
+  prove every timing: List<Beat> {
+    tries(timing, sound, junction, beat)
+      == (timing.size == options.size
+        and timing[junction] == beat
+        and keeps_right_notes(timing, puzzle.solution, options))
+  }
+
+  prove every trip in puzzle.trips {
+    is_ruled_out(trip, sound, junction, beat)
+      == is_evident_from(trip, puzzle.solution, options, junction, beat)
+  }
+
+  prove has_choices(sound)
+
   if refuting_trip(puzzle, sound, junction, beat) is some(trip) {
     return :refute(Refutation { trip, beat, is_evident: true })
   }
 
   known = puzzle.solution.map(start => List.filled(1, start))
+  proof some_trip_refutes(puzzle, known, junction, beat)
   trip = refuting_trip(puzzle, known, junction, beat) else panic("a puzzle has only one solution")
   :refute(Refutation { trip, beat, is_evident: false })
+}
+
+// If none did, the solution with that one beat changed would be a second solution.
+proof fn some_trip_refutes(puzzle: Puzzle, known: [List<Beat>], junction: Size, beat: Beat) {
+  require known.size == puzzle.solution.size and junction < known.size
+  require every at, starts in known { starts == [puzzle.solution[at]] }
+  require beat != puzzle.solution[junction]
+  claim any trip in puzzle.trips { is_ruled_out(trip, known, junction, beat) }
+
+  spec solution = puzzle.solution
+  spec changed = solution[..junction] + [beat] + solution[junction + 1..]
+  prove changed[junction] == beat
+  prove every timing: List<Beat> {
+    if tries(timing, known, junction, beat) { timing == changed }
+  }
+
+  prove not explains(changed, puzzle.trips)
 }
 
 fn refuting_trip(puzzle: Puzzle, options: [List<Beat>], junction: Size, beat: Beat) -> Size? {
@@ -73,10 +120,23 @@ fn refuting_trip(puzzle: Puzzle, options: [List<Beat>], junction: Size, beat: Be
 
 // The easiest has the fewest cases to think through, and then leaves the fewest beats.
 fn easiest_deduction(puzzle: Puzzle, options: [List<Beat>]) -> Hint? {
+  require are_notes_on(puzzle, options)
+  claim if result is some(hint) {
+    hint.junction < options.size
+      and hint.advice is :deduce(it)
+      and is_exact_deduction(it, puzzle, options, hint.junction)
+  }
+
+  claim if result is none { is_stuck(puzzle.trips, options) }
+
   deductions = indexes(puzzle.trips.size).flat_map(
     trip => indexes(puzzle.trips[trip].stops.size)
       .filter_map(stop => deduce_at(puzzle, options, trip, stop))
   )
+  prove every it in deductions {
+    it.trip < puzzle.trips.size and it.stop < puzzle.trips[it.trip].stops.size
+  }
+
   easiest = try deductions.min_by(it => (it.passages.size, it.left.size, it.stop))
   Hint {
     junction: puzzle.trips[easiest.trip].stops[easiest.stop].junction,
@@ -85,6 +145,18 @@ fn easiest_deduction(puzzle: Puzzle, options: [List<Beat>]) -> Hint? {
 }
 
 fn deduce_at(puzzle: Puzzle, options: [List<Beat>], trip: Size, stop: Size) -> Deduction? {
+  require are_notes_on(puzzle, options)
+    and trip < puzzle.trips.size
+    and stop < puzzle.trips[trip].stops.size
+  spec at = puzzle.trips[trip].stops[stop].junction
+  claim if result is some(it) {
+    it.trip == trip and it.stop == stop and is_exact_deduction(it, puzzle, options, at)
+  }
+
+  claim if result is none {
+    every beat in options[at] { not is_ruled_out(puzzle.trips[trip], options, at, beat) }
+  }
+
   report = puzzle.trips[trip]
   junction = report.stops[stop].junction
   ruled_out = options[junction].filter(beat => rules_out(report, options, junction, beat))
