@@ -4,7 +4,7 @@ import storage
 import extra/undo { History }
 import ./rules/deduce { supposing }
 import ./rules/hint { Hint, find }
-import ./rules/note { Mark, Note }
+import ./rules/note { Mark, Note, options_of }
 import ./rules/puzzle { Puzzle }
 import ./rules/shelf { PuzzleId, Shelf }
 import ./rules/signal { Beat }
@@ -26,7 +26,7 @@ pub var trial: Beat? = none
 
 pub live puzzle = Puzzle(@id.district, @id.number)
 pub live trip = @puzzle.trips[@courier]
-pub live options = @notes.map(note => note.options())
+pub live options = options_of(@notes)
 
 pub live tried_options = if @trial is some(beat) {
   supposing(@options, @junction, beat)
@@ -91,14 +91,10 @@ pub fn write(mark: Mark) {
     none
   }
 
-  write_all([mark])
-  @hint = lasting
-}
-
-fn write_all(marks: [Mark]) {
   at = @junction
-  @history.change(edit @notes, it => for mark in marks { it[at].apply(mark) })
+  @history.change(edit @notes, it => it[at].apply(mark))
   notes_changed()
+  @hint = lasting
 }
 
 pub fn show_solution() {
@@ -129,8 +125,9 @@ fn notes_changed() {
 pub fn advance_hint() {
   if @hint.take() is some(shown) {
     turn_to(shown)
-    write_all(shown.marks(@notes[@junction]))
-  } else if find(@puzzle, @options) is some(found) {
+    @history.change(edit @notes, it => shown.follow(edit it[shown.junction]))
+    notes_changed()
+  } else if find(@puzzle, @notes) is some(found) {
     turn_to(found)
     @hint = found
   }

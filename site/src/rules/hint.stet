@@ -2,7 +2,7 @@
 // it.
 import ./deduce { has_choices, is_ruled_out, is_stuck, rules_out, tries }
 import ./honesty { are_notes_on, is_evident_from, is_exact_deduction, is_honest, keeps_right_notes }
-import ./note { Mark, Note }
+import ./note { Mark, Note, options_of }
 import ./progress { Passage, passages }
 import ./puzzle { Puzzle, explains }
 import ./signal { Beat, all_beats }
@@ -29,31 +29,82 @@ pub fn Hint.trip(self) -> Size? {
   }
 }
 
-// What to write at the junction, to follow the hint.
-pub fn Hint.marks(self, note: Note) -> List<Mark> {
+// The beats that the hint calls wrong.
+pub spec fn Hint.rejects(self, beat: Beat) -> Bool {
   match @advice {
-    :deduce(deduction) => deduction.ruled_out
-      .filter(beat => not note.is_crossed_out(beat))
-      .map(beat => Mark.toggle_cross(beat))
-    :refute(refutation) if note.can_cross_out(refutation.beat) => [:toggle_cross(refutation.beat)]
-    else => [:clear]
+    :deduce(deduction) => deduction.ruled_out.has(beat)
+    :refute(refutation) => refutation.beat == beat
+    :restore => false
+  }
+}
+
+// The note may have changed since the hint was found, if the player began to follow it by hand.
+pub fn Hint.follow(self, edit note: Note) {
+  spec keeps_some = any beat: Beat { (old note).allows(beat) and not @rejects(beat) }
+  claim every beat: Beat {
+    if (old note).allows(beat) and not @rejects(beat) { note.allows(beat) }
+  }
+
+  claim match @advice {
+    :deduce(_) => if keeps_some {
+      every beat: Beat {
+        note.allows(beat) == ((old note).allows(beat) and not @rejects(beat))
+      }
+    }
+    :refute(it) => if (old note).allows_only(it.beat) { not note.allows_only(it.beat) }
+    :restore => every beat: Beat { note.allows(beat) }
+  }
+
+  match @advice {
+    :deduce(deduction) => for at, wrong in deduction.ruled_out {
+      invariant every beat: Beat {
+        if (old note).allows(beat) and not @rejects(beat) { note.allows(beat) }
+      }
+
+      invariant if keeps_some {
+        every beat: Beat {
+          note.allows(beat) == ((old note).allows(beat) and not deduction.ruled_out[..at].has(beat))
+        }
+      }
+
+      note.cross_out(wrong)
+    }
+    :refute(refutation) if note.can_cross_out(refutation.beat) => note.cross_out(refutation.beat)
+    else => note.apply(:clear)
   }
 }
 
 // Whether a mark follows part of the hint, and leaves more of it to do.
 pub fn Hint.outlasts(self, junction: Size, note: Note, mark: Mark) -> Bool {
-  junction == @junction and @marks(note).has(mark) and @marks(note).size > 1
+  claim if result {
+    junction == @junction and mark is :toggle_cross(beat) and @rejects(beat)
+  }
+
+  :deduce(deduction) = @advice else return false
+  :toggle_cross(crossed) = mark else return false
+  pending = deduction.ruled_out.filter(beat => not note.is_crossed_out(beat))
+  junction == @junction and pending.has(crossed) and pending.size > 1
 }
 
-pub fn find(puzzle: Puzzle, options: [List<Beat>]) -> Hint? {
-  require are_notes_on(puzzle, options)
-  claim if result is some(hint) { is_honest(hint, puzzle, options) }
+pub fn find(puzzle: Puzzle, notes: [Note]) -> Hint? {
+  require notes.size == puzzle.solution.size
+  claim if result is some(hint) { is_honest(hint, puzzle, options_of(notes)) }
 
-  // There's always a hint, until the notes leave only the solution.
+  // With the claims of `follow`, this says that following a hint never loses a right beat.
+  claim if result is some(hint) {
+    hint.junction < notes.size and not hint.rejects(puzzle.solution[hint.junction])
+  }
+
+  // There's always a hint, until the puzzle is solved.
+  claim (result is none) == puzzle.is_solved_by(notes)
   claim never panics except ["deep recursion"]
   claim terminates
-  claim (result is none) == every at, starts in options {
-    every start in starts { start == puzzle.solution[at] }
+
+  options = options_of(notes)
+  prove if puzzle.is_solved_by(notes) {
+    every at, starts in options {
+      starts.has(puzzle.solution[at]) and every start in starts { start == puzzle.solution[at] }
+    }
   }
 
   mistakes = indexes(options.size).filter(at => not options[at].has(puzzle.solution[at]))

@@ -12,10 +12,9 @@ test "from any notes, following the hints solves the puzzle" (
   var notes = List.filled(district.junction_count(), Note())
   for (at, mark) in scribbles { notes[at % notes.size].apply(mark) }
   var hints = 0
-  while find(puzzle, notes.map(note => note.options())) is some(hint) {
+  while find(puzzle, notes) is some(hint) {
     expect_honest(hint, puzzle, notes)
-    marks = hint.marks(notes[hint.junction])
-    for mark in marks { notes[hint.junction].apply(mark) }
+    hint.follow(edit notes[hint.junction])
 
     // A junction may need a refutation, a clearing and five deductions.
     hints += 1

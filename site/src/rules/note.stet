@@ -29,6 +29,15 @@ pub fn Note.options(self) -> List<Beat> {
   if @filled is some(beat) { [beat] } else { all_beats.filter(beat => not @crossed_out.has(beat)) }
 }
 
+pub fn options_of(notes: [Note]) -> List<List<Beat>> {
+  claim result.size == notes.size
+  claim every at, note in notes {
+    result[at].size > 0 and every beat: Beat { result[at].has(beat) == note.allows(beat) }
+  }
+
+  notes.map(note => note.options())
+}
+
 // Crossing out five beats is as good as filling in the sixth.
 pub fn Note.answer(self) -> Beat? {
   claim every beat: Beat { (result == beat) == @allows_only(beat) }
@@ -54,7 +63,18 @@ pub fn Note.apply(edit self, mark: Mark) {
   }
 }
 
-fn Note.cross_out(edit self, beat: Beat) {
+pub fn Note.cross_out(edit self, beat: Beat) {
+  claim every other: Beat {
+    if other != beat and (old self).allows(other) { @allows(other) }
+  }
+
+  claim if (old self).can_cross_out(beat) { not @allows(beat) }
+  claim if not (old self).allows_only(beat) {
+    every other: Beat {
+      @allows(other) == (other != beat and (old self).allows(other))
+    }
+  }
+
   if not @can_cross_out(beat) { return }
   if @filled == beat { @filled = none }
   if not @crossed_out.has(beat) { @crossed_out.push(beat) }
