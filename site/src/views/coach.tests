@@ -43,3 +43,69 @@ test "a hint stays while it's followed by hand, and goes when other notes change
   tab.click("Clear")
   expect tab.is_visible("Hint")
 }
+
+// Uma loses no time on her way past D and C, so north–south is green at D on beat 2.
+const with_a_green = "/?district=village&puzzle=3"
+
+const umas_green =
+  "Uma came to D on the north–south street, and must have met a green at 8 (beat 2)."
+
+test "a hint that leaves several beats names the others, and crosses them out" {
+  tab = open_tab(with_a_green)
+  tab.click("Hint")
+  expect advice(tab) == "{umas_green} So D can’t start on 0, 1 or 2."
+  expect tab.is_visible("Uma’s trip") and tab.texts(css(".keypad h2")) == ["Junction D"]
+  tab.click("Cross them out")
+  expect note_at(tab, "D") == "Starts on 3, 4 or 5" and note_at(tab, "C") == "Unknown"
+}
+
+test "a hint names only the beats that are still open" {
+  tab = open_tab(with_a_green)
+  tab.click("Junction D")
+  for beat in [0, 1] { tab.click("Cross out {beat}") }
+  tab.click("Hint")
+  expect advice(tab) == "{umas_green} So D can’t start on 2."
+  tab.click("Cross it out")
+  expect note_at(tab, "D") == "Starts on 3, 4 or 5"
+}
+
+test "a hint goes once it's been followed by hand, or when another beat is crossed out" {
+  tab = open_tab(with_a_green)
+  tab.click("Hint")
+  for beat in [2, 0] { tab.click("Cross out {beat}") }
+  expect tab.is_visible("Cross them out")
+  tab.click("Cross out 1")
+  expect tab.is_visible("Hint")
+  tab.click("Clear")
+  tab.click("Hint")
+  tab.click("Cross out 4")
+  expect tab.is_visible("Hint")
+}
+
+// Wen waits two beats, one of them at B. With 3 at F, the other could still have been spent at E.
+test "a mistake that no trip shows yet is named with the trip that will" {
+  tab = open_tab("/")
+  fill(tab, "F", 3)
+  tab.click("Hint")
+  expect advice(tab)
+    == "Your 3 at F is wrong. Wen’s trip rules it out, once you know more of the route."
+  expect tab.is_visible("Wen’s trip is still possible.")
+
+  fill(tab, "E", 3)
+  tab.click("Hint")
+  expect advice(tab) == "Wen’s trip rules out your 3 at F."
+  expect tab.texts(css(".report:has(.clash) strong")) == ["Wen"]
+  tab.click("Take it back")
+  expect note_at(tab, "F") == "Starts on 0, 1, 2, 4 or 5"
+}
+
+test "a hint doesn't outlive its puzzle, or another tab's change to the notes" {
+  (left, right) = (open_tab("/"), open_tab("/"))
+  left.click("Hint")
+  fill(right, "D", 4)
+  expect left.is_visible("Hint")
+  left.click("Hint")
+  expect left.is_visible("Take it back")
+  left.click("Next number")
+  expect left.is_visible("Hint")
+}
