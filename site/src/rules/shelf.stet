@@ -43,6 +43,11 @@ pub fn Shelf.latest_in(self, district: District) -> PuzzleId {
 
 pub fn Shelf.notes(self, id: PuzzleId) -> List<Note> {
   claim result.size == id.district.junction_count()
+  claim if any folder in @folders { folder.id == id and folder.notes.size == result.size } {
+    any folder in @folders { folder.id == id and folder.notes == result }
+  } else {
+    is_blank(result)
+  }
 
   count = id.district.junction_count()
   for folder in @folders {
@@ -53,15 +58,32 @@ pub fn Shelf.notes(self, id: PuzzleId) -> List<Note> {
 }
 
 pub fn Shelf.put(edit self, id: PuzzleId, take notes: List<Note>) {
+  claim @latest() == id
+  claim if notes.size == id.district.junction_count() { @notes(id) == notes }
+
+  // Notes on other puzzles are only ever lost to new notes, in a district that has its hundred.
+  spec is_full = (old @folders).count(it => it.id.district == id.district) >= 100
+  claim every folder in old @folders {
+    if folder.id != id and not is_blank(folder.notes) and not @folders.has(folder) {
+      folder.id.district == id.district and is_full and not is_blank(notes)
+    }
+  }
+
   // A puzzle that was only glanced at mustn't push out one that has notes.
+  is_glance = is_blank(notes)
   @folders.retain(
-    folder => folder.id != id and not (folder.id.district == id.district and folder.is_blank())
+    folder => folder.id != id and not (folder.id.district == id.district and is_blank(folder.notes))
   )
+  spec newest = Folder { id, notes }
   @folders.push(Folder { id, notes })
+  if is_glance { return }
   if @folders.count(folder => folder.id.district == id.district) <= kept_per_district { return }
   if @folders.find_where(folder => folder.id.district == id.district) is some(oldest) {
+    prove oldest < @folders.size - 1
     _ = @folders.remove(oldest)
+    prove @folders[@folders.size - 1] == newest
+    prove every at in 0..@folders.size - 1 { @folders[at].id != id }
   }
 }
 
-fn Folder.is_blank(self) -> Bool { @notes.all(note => note == Note()) }
+fn is_blank(notes: [Note]) -> Bool { notes.all(note => note == Note()) }

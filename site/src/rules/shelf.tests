@@ -24,3 +24,54 @@ test "the latest hundred puzzles of a district are kept" {
 expect first.plus(-1).plus(1) == first
 expect PuzzleId.parse("village", "1") == first
 expect PuzzleId.parse("village", each("0", "", "x", "1000000")) is none
+
+test "a glance at one more puzzle pushes nothing off a full shelf" {
+  var shelf = Shelf()
+  for steps in 0..100 { shelf.put(first.plus(steps), begun()) }
+  shelf.put(first.plus(100), blank())
+  expect shelf.notes(first) == begun() and shelf.latest().number == 101
+  shelf.put(first.plus(100), begun())
+  expect shelf.notes(first) == blank() and shelf.notes(first.plus(1)) == begun()
+}
+
+// Each number is near one end of the shelf, so that the steps often meet the limit and each other.
+type Number = Int where 1 <= it <= 4 or 99 <= it <= 103
+data Visit { is_village: Bool, number: Number, is_written_on: Bool }
+
+test "a nearly full shelf keeps what a plain list of the latest hundred does" (
+  visits: List<Visit>,
+) {
+  var shelf = Shelf(), kept = List<Int>()
+  for number in 1..=99 {
+    shelf.put(PuzzleId { ..first, number }, begun())
+    kept.push(number)
+  }
+
+  for visit in visits {
+    number = visit.number
+    if not visit.is_village {
+      shelf.put(PuzzleId { district: :market, number }, begun() + [Note(), Note()])
+      continue
+    }
+
+    shelf.put(PuzzleId { ..first, number }, if visit.is_written_on { begun() } else { blank() })
+    kept.retain(other => other != number)
+    if visit.is_written_on { kept.push(number) }
+    if kept.size > 100 { _ = kept.remove(0) }
+    expect shelf.latest_in(:village).number == number
+  }
+
+  for number in 1..=103 {
+    expect shelf.notes(PuzzleId { ..first, number })
+      == if kept.has(number) { begun() } else { blank() }
+  }
+}
+
+// Players already have this in their browsers.
+test "saved notes are read back, unless they leave a junction no beat" {
+  saved = `{"folders":[{"id":{"district":"village","number":1},"notes":[{"filled":2},{},{},{"crossed_out":[0,5]}]}]}`
+  shelf = json.decode<Shelf>(saved)
+  expect shelf.notes(first).map(note => note.options().size) == [1, 6, 6, 4]
+  expect shelf.notes(first)[0].answer() == 2
+  expect json.try_decode<Shelf>(saved.replace("[0,5]", "[0,1,2,3,4,5]")) is none
+}
