@@ -1,5 +1,5 @@
 // Where things are in the diagram, in pixels. Time runs to the right, and distance runs up.
-import ../rules/signal { half_cycle }
+import ../rules/signal { Beat, half_cycle }
 import ../rules/trip { Trip }
 import ./point { Point }
 
@@ -13,6 +13,11 @@ pub data Chart { width: F64, height: F64, first_time: Int, last_time: Int, block
 
 // There's room for the slowest ride that any timing gives, so the scale stays still during play.
 pub fn Chart.new(trip: Trip, width: F64, height: F64) -> Chart {
+  claim result.first_time == trip.departure
+  claim every timing: List<Beat> {
+    if trip.is_within(timing.size) { trip.time_at(trip.stops.size, timing) < result.last_time }
+  }
+
   blocks = trip.stops.size + 1
   slowest = blocks + half_cycle * trip.stops.size
   Chart {

@@ -51,6 +51,11 @@ pub type Light = green | red | unknown
 
 // What a signal shows, if all that's known is that it starts on one of `starts`.
 pub fn light_at(starts: [Beat], street: Street, now: Beat) -> Light {
+  claim (result == :green) == every start in starts { is_green(start, street, now) }
+  claim if starts.size > 0 {
+    (result == :red) == every start in starts { not is_green(start, street, now) }
+  }
+
   greens = starts.count(start => is_green(start, street, now))
   if greens == starts.size { :green } else if greens == 0 { :red } else { :unknown }
 }

@@ -129,3 +129,29 @@ test "resting the pointer on a beat tries it in the diagram" {
   tab.hover("Junction A")
   expect description(tab) == "Reaches E at 1, B from 2 to 4, C from 3 to 5."
 }
+
+// Rosa rides six blocks from time 7 to 24, and so waits 11 beats. She spends 3 at K and 2 at L, and
+// at least one each at N and P. The diagram goes on to 29.
+test "a trip past five lights has its times worked out, drawn and judged" {
+  tab = open_tab("/?district=downtown&puzzle=999999")
+  expect description(tab)
+    == "Reaches N at 8, J from 10 to 12, K from 13 to 15, L from 17 to 19, P from 20 to 22."
+  box = tab.bounding_box(css("#diagram"))
+  (beat, block) = ((box.width - 70.0) / 22.0, (box.height - 78.0) / 6.0)
+
+  // The earliest ride is halfway from L to P at 19.5.
+  expect color_at(tab, "#diagram", 56.0 + 12.5 * beat, 30.0 + 1.5 * block) == colors.courier(0)
+
+  // She now waits 3 at N and none at J, which leaves 3 for P.
+  fill(tab, "N", 2)
+  fill(tab, "J", 1)
+  expect description(tab) == "Reaches N at 8, J at 12, K at 13, L at 17, P at 20."
+  fill(tab, "L", 0)
+  expect tab.texts(css(".verdict")) == ["That doesn’t match Rosa’s complaint about L."]
+  fill(tab, "L", 1)
+  fill(tab, "K", 4)
+  fill(tab, "P", 1)
+  expect tab.texts(css(".verdict")) == ["Too early: Rosa would arrive by 23, not at 24."]
+  fill(tab, "P", 2)
+  expect tab.texts(css(".verdict")) == ["Your timings explain Rosa’s trip."]
+}
