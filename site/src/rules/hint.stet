@@ -1,11 +1,13 @@
 // Finds the trip that rules out a timing. A mistake comes first, since nothing sound follows from
 // it.
-import ./deduce { has_choices, is_ruled_out, is_stuck, rules_out, tries }
+import ./deduce { is_ruled_out, is_spent, is_stuck, leaves_open, rules_out, tries }
 import ./honesty { are_notes_on, is_evident_from, is_exact_deduction, is_honest, keeps_right_notes }
 import ./note { Mark, Note, options_of }
 import ./progress { Passage, passages }
-import ./puzzle { Puzzle, explains }
+import ./puzzle { Puzzle, spells_out }
 import ./signal { Beat, all_beats }
+
+part proofs/hint
 
 pub data Deduction {
   trip: Size,
@@ -57,10 +59,6 @@ pub fn Hint.follow(self, edit note: Note) {
 
   match @advice {
     :deduce(deduction) => for at, wrong in deduction.ruled_out {
-      invariant every beat: Beat {
-        if (old note).allows(beat) and not @rejects(beat) { note.allows(beat) }
-      }
-
       invariant if keeps_some {
         every beat: Beat {
           note.allows(beat) == ((old note).allows(beat) and not deduction.ruled_out[..at].has(beat))
@@ -101,12 +99,7 @@ pub fn find(puzzle: Puzzle, notes: [Note]) -> Hint? {
   claim terminates
 
   options = options_of(notes)
-  prove if puzzle.is_solved_by(notes) {
-    every at, starts in options {
-      starts.has(puzzle.solution[at]) and every start in starts { start == puzzle.solution[at] }
-    }
-  }
-
+  proof nothing_is_left_to_hint(puzzle, notes, options)
   mistakes = indexes(options.size).filter(at => not options[at].has(puzzle.solution[at]))
   if mistakes.is_empty() { return easiest_deduction(puzzle, options) }
   corrections =
@@ -124,20 +117,7 @@ fn correct(puzzle: Puzzle, options: [List<Beat>], junction: Size) -> Advice {
   // The player's other mistakes are set aside, so that the hint doesn't rest on them.
   sound: List<List<Beat>> = indexes(options.size)
     .map(at => if options[at].has(puzzle.solution[at]) { options[at] } else { all_beats })
-  prove every timing: List<Beat> {
-    tries(timing, sound, junction, beat)
-      == (timing.size == options.size
-        and timing[junction] == beat
-        and keeps_right_notes(timing, puzzle.solution, options))
-  }
-
-  prove every trip in puzzle.trips {
-    is_ruled_out(trip, sound, junction, beat)
-      == is_evident_from(trip, puzzle.solution, options, junction, beat)
-  }
-
-  prove has_choices(sound)
-
+  proof right_notes_are_the_evidence(puzzle, options, sound, junction, beat)
   if refuting_trip(puzzle, sound, junction, beat) is some(trip) {
     return :refute(Refutation { trip, beat, is_evident: true })
   }
@@ -146,23 +126,6 @@ fn correct(puzzle: Puzzle, options: [List<Beat>], junction: Size) -> Advice {
   proof some_trip_refutes(puzzle, known, junction, beat)
   trip = refuting_trip(puzzle, known, junction, beat) else panic("a puzzle has only one solution")
   :refute(Refutation { trip, beat, is_evident: false })
-}
-
-// If none did, the solution with that one beat changed would be a second solution.
-proof fn some_trip_refutes(puzzle: Puzzle, known: [List<Beat>], junction: Size, beat: Beat) {
-  require known.size == puzzle.solution.size and junction < known.size
-  require every at, starts in known { starts == [puzzle.solution[at]] }
-  require beat != puzzle.solution[junction]
-  claim any trip in puzzle.trips { is_ruled_out(trip, known, junction, beat) }
-
-  spec solution = puzzle.solution
-  spec changed = solution[..junction] + [beat] + solution[junction + 1..]
-  prove changed[junction] == beat
-  prove every timing: List<Beat> {
-    if tries(timing, known, junction, beat) { timing == changed }
-  }
-
-  prove not explains(changed, puzzle.trips)
 }
 
 fn refuting_trip(puzzle: Puzzle, options: [List<Beat>], junction: Size, beat: Beat) -> Size? {
@@ -178,7 +141,7 @@ fn easiest_deduction(puzzle: Puzzle, options: [List<Beat>]) -> Hint? {
       and is_exact_deduction(it, puzzle, options, hint.junction)
   }
 
-  claim if result is none { is_stuck(puzzle.trips, options) }
+  claim (result is none) == is_stuck(puzzle.trips, options)
 
   deductions = indexes(puzzle.trips.size).flat_map(
     trip => indexes(puzzle.trips[trip].stops.size)
@@ -189,6 +152,11 @@ fn easiest_deduction(puzzle: Puzzle, options: [List<Beat>]) -> Hint? {
   }
 
   easiest = try deductions.min_by(it => (it.passages.size, it.left.size, it.stop))
+  spec trip = puzzle.trips[easiest.trip]
+  spec at = trip.stops[easiest.stop].junction
+  prove is_exact_deduction(easiest, puzzle, options, at)
+  prove easiest.ruled_out.has(easiest.ruled_out[0])
+  prove not is_spent(trip, options)
   Hint {
     junction: puzzle.trips[easiest.trip].stops[easiest.stop].junction,
     advice: :deduce(easiest),

@@ -173,14 +173,6 @@ pub proof fn shows_real_ride(trip: Trip, options: [List<Beat>], timing: [Beat], 
   claim if reported_times(trip, options, index) returns times {
     times.has(trip.time_at(index, timing))
   }
-
-  time = trip.time_at(index, timing)
-  prove if conceivable_times(trip, index) returns times {
-    times[time - trip.departure - 1 - index] == time and times.has(time)
-  }
-
-  finds_real_ride(trip, options, timing, 0, index)
-  finds_real_ride(trip, options, timing, index, trip.stops.size)
 }
 
 pub data Passage { reached: Int, left: Int }

@@ -121,8 +121,7 @@ fn random_trip(district: District, solution: [Beat], edit rng: Rng) -> Trip {
   for index in 0..stops.size {
     // Only the complaints change, and each is true of the silent ride.
     invariant is_same_ride(trip, silent) and trip.arrival == silent.time_at(stops.size, solution)
-    invariant trip.origin == origin and trip.destination == destination
-    invariant every at in 0..stops.size {
+    invariant every at in 0..index {
       trip.stops[at].complaint.allows(silent.wait_at(at, solution))
     }
 

@@ -74,15 +74,11 @@ pub fn Shelf.put(edit self, id: PuzzleId, take notes: List<Note>) {
   @folders.retain(
     folder => folder.id != id and not (folder.id.district == id.district and is_blank(folder.notes))
   )
-  spec newest = Folder { id, notes }
   @folders.push(Folder { id, notes })
   if is_glance { return }
   if @folders.count(folder => folder.id.district == id.district) <= kept_per_district { return }
   if @folders.find_where(folder => folder.id.district == id.district) is some(oldest) {
-    prove oldest < @folders.size - 1
     _ = @folders.remove(oldest)
-    prove @folders[@folders.size - 1] == newest
-    prove every at in 0..@folders.size - 1 { @folders[at].id != id }
   }
 }
 

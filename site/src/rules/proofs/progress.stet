@@ -95,7 +95,6 @@ proof fn passage_is_exact(trip: Trip, options: [List<Beat>], index: Size, passag
   } by {
     report_is_exact(trip, options, index + 1, passage.left + 1)
     prove can_ride(trip, options, index + 1, passage.left + 1, index + 1, passage.left + 1)
-    prove can_ride(trip, options, index, passage.reached, index + 1, passage.left + 1)
     spec through = steered(trip, options, timing, index, index + 1, passage.left + 1)
     prove could_be(
       trip,
