@@ -62,7 +62,9 @@ pub fn Shelf.put(edit self, id: PuzzleId, take notes: List<Note>) {
   claim if notes.size == id.district.junction_count() { @notes(id) == notes }
 
   // Notes on other puzzles are only ever lost to new notes, in a district that has its hundred.
-  spec is_full = (old @folders).count(it => it.id.district == id.district) >= 100
+  spec is_full = (old @folders).count(
+    it => it.id.district == id.district and it.id != id and not is_blank(it.notes)
+  ) >= 100
   claim every folder in old @folders {
     if folder.id != id and not is_blank(folder.notes) and not @folders.has(folder) {
       folder.id.district == id.district and is_full and not is_blank(notes)

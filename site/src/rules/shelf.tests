@@ -75,3 +75,11 @@ test "saved notes are read back, unless they leave a junction no beat" {
   expect shelf.notes(first)[0].answer() == 2
   expect json.try_decode<Shelf>(saved.replace("[0,5]", "[0,1,2,3,4,5]")) is none
 }
+
+test "a full district drops its own oldest notes, and not another district's" {
+  var shelf = Shelf()
+  (elsewhere, notes) = (PuzzleId { district: :market, number: 1 }, begun() + [Note(), Note()])
+  shelf.put(elsewhere, notes)
+  for steps in 0..=100 { shelf.put(first.plus(steps), begun()) }
+  expect shelf.notes(elsewhere) == notes and shelf.notes(first) == blank()
+}
