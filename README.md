@@ -23,7 +23,7 @@ It's a web page written in Stet, whose pages are experimental. It has only been 
 
 There are four districts, of 4 to 16 lights, each with numbered puzzles. The address names the
 puzzle, so you can send it to a friend. The browser keeps your notes on the latest 100 puzzles of
-each district. "How to play" lists the keys.
+each district that you've written on. "How to play" lists the keys.
 
 ## The rules
 
@@ -41,37 +41,84 @@ one trip at a time, so nobody has to guess.
 
 ## What's proved
 
-These are claims in site/src/rules. They're about calls that return, so they don't say that making a
-puzzle ever finishes, or that nothing panics.
+These are claims in site/src/rules, and one function's in draw/chart.stet. They're about calls that
+return, so they don't say that making a puzzle ever finishes, or that nothing panics. They stop at
+values: no claim covers the page's state, its words or its pixels. An *open* timing is one that the
+player's notes allow.
+
+**Signals and puzzles**
 
 - Just one street is green at a time, and east–west has the three beats from the start.
 - A wait ends on the first green beat, and the next block takes one beat.
 - A puzzle's solution explains every arrival and complaint, and no other timing does.
-- A full set of answers is accepted just when it explains every trip. Reading those answers from the
-  player's notes is only tested.
-- While the notes leave the solution open, no trip rules out a right beat. Choosing a hint from
-  what's ruled out, and wording it, are only tested.
-- While the notes leave the solution open, the times that are found for each stop include the
-  courier's real time. Taking the earliest and latest, and drawing them, are only tested.
+- Nobody has to guess. While right notes leave more than the solution, some one trip rules out
+  another beat, in whatever order the trips were read.
+- A puzzle's trips go from shop to shop a block at a time, name the street that leads into each
+  junction, and pass no junction twice. Where the shops and junctions stand is only tested.
+
+**Notes and the win**
+
 - A junction always has a beat that isn't crossed out.
+- The player wins just when their notes leave one beat at each junction, and those explain every
+  trip.
+- Notes that are put on the shelf are the ones that come back. That loses no notes on another
+  puzzle, unless the new ones aren't blank and their district already has notes on 100 others. That
+  only the oldest then go is tested.
+
+**Hints**
+
+- There's a hint just when the puzzle isn't solved. Finding one always ends, and can't panic unless
+  it runs out of stack.
+- While the notes have a mistake, the hint is about a mistake, and it never calls a right note wrong.
+- A deduction's trip passes its junction, and rules out just the beats that it names, of which
+  there's at least one. The waits that it lists are just those that some open timing gives while
+  explaining the report.
+- A wrong answer is blamed on a trip that couldn't have gone as reported with that beat, were the
+  rest of its route right. It's called evident just when the player's right notes are enough to show
+  that.
+- Following a hint never loses a right beat. Following a deduction removes just the beats that it
+  names, and following a correction takes the wrong answer back or clears the junction.
+
+**Reports and the diagram**
+
+- A report is contradicted just when no open timing explains it. Otherwise it's explained if its
+  route is filled in, and open if it isn't.
+- The reason for a contradiction is true. "Too early" and "too late" give the latest or the earliest
+  arrival that the notes allow. A complaint that's blamed is the first that can't be squared with
+  the notes and the complaints before it. The remaining reason is only given when none of those
+  applies.
+- For a trip of any length, the diagram's times at each stop are just those that some open timing
+  gives: any such timing for the gray area, and one that explains the report for the colored band.
+  Its edges are the earliest and the latest of those, and its time axis has room for every ride.
+- A strip is green or red just when all of its open starts agree.
+
+## What's checked as it runs
+
+- A trip that passes a junction twice can't be built. Saved notes that cross out all six beats of a
+  junction aren't read back.
+- The page has to pass the rules one note for each junction, and a trip of that district.
 
 ## What's only tested
 
-- Puzzles get made, with routes that follow the streets, and can be solved one trip at a time.
-- The definition of "explains" that the proofs use is right, and what a trip rules out and the
-  diagram's times are exact. They're compared with a separate model that tries every open timing of
-  a three-junction trip.
-- Following the hints solves the puzzle, from generated notes that may be wrong.
-- The page itself: its words and figures, chosen pixels of the map and the diagram, dragging, the
-  keys, undo, saving, two tabs at once, and a phone's layout.
+- Puzzles get made, and a number keeps its puzzle. Fingerprints pin the routes, times, complaints
+  and solutions of 27 puzzles in each district, and one puzzle is read back in the browser too.
+- The definition of "explains" that the proofs use is right. It's compared with a separate model
+  that tries every open timing of a trip past one to five lights, as are what a trip rules out, the
+  diagram's times, and a report's mark and reason.
+- Following the hints solves the puzzle, from generated notes that may be wrong. Every single wrong
+  answer in twelve puzzles is tried against the model, and an evident mistake comes before others.
+- The words of each kind of hint and of each reason, and that a hint goes when its notes change.
+- The page itself: its words and figures, chosen pixels of the map, the diagram and the traffic,
+  dragging, the keys, undo, saving, two tabs at once, and a phone's layout.
 
 ## The code
 
 In site/src, rules/ has the puzzle with no page in it, draw/ paints the canvases, and views/ has the
-markup. The state is in game.stet and replay.stet.
+markup. The state is in game.stet and replay.stet. rules/honesty.stet defines what a hint has to
+mean, and rules/proofs/ has the longer lemmas. The proofs/ folder at the top is `stet prove`'s own.
 
 A district and a number must keep giving the same puzzle, since links and saved notes depend on it.
-A test pins one puzzle of each district.
+If a fingerprint in puzzle.tests changes, mend the generator and not the test.
 
 The page uses Stet's look, icons, dialog, tooltips, shortcuts and undo. It leaves two parts that
 might have fitted. The reports are a short list of buttons with nothing to sort or filter, which
