@@ -53,14 +53,20 @@ task update_address {
 
 pub fn open(next: PuzzleId) {
   if next == @id { return }
+  catch_up()
   (@id, @junction, @courier) = (next, 0, 0)
   begin_from(@saved.value.notes(next))
   save()
 }
 
 pub fn open_district(district: District) {
+  catch_up()
   if district != @id.district { open(@saved.value.latest_in(district)) }
 }
+
+// A tab that was frozen isn't told of another's saves. Saving replaces all of a puzzle's notes, so
+// whatever leads to a save has to begin with this.
+fn catch_up() { @saved.read_again() }
 
 // Another tab has saved something, which may be about a different puzzle.
 fn take_saved_notes() {
@@ -85,6 +91,7 @@ pub fn select_junction(index: Size) { (@junction, @trial) = (index, none) }
 pub fn try_out(beat: Beat?) { @trial = beat }
 
 pub fn write(mark: Mark) {
+  catch_up()
   lasting = if @hint is some(shown) and shown.outlasts(@junction, @notes[@junction], mark) {
     @hint
   } else {
@@ -98,21 +105,25 @@ pub fn write(mark: Mark) {
 }
 
 pub fn show_solution() {
+  catch_up()
   solution = @puzzle.solution
   @history.change(edit @notes, it => for at, start in solution { it[at].apply(:fill(start)) })
   notes_changed()
 }
 
 pub fn start_over() {
+  catch_up()
   @history.change(edit @notes, it => it.fill(Note()))
   notes_changed()
 }
 
 pub fn step_back() {
+  catch_up()
   if @history.undo(edit @notes) { notes_changed() }
 }
 
 pub fn step_forward() {
+  catch_up()
   if @history.redo(edit @notes) { notes_changed() }
 }
 
@@ -123,6 +134,7 @@ fn notes_changed() {
 
 // Shows a hint, or follows the one that's showing.
 pub fn advance_hint() {
+  catch_up()
   if @hint.take() is some(shown) {
     turn_to(shown)
     @history.change(edit @notes, it => shown.follow(edit it[shown.junction]))
