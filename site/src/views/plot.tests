@@ -1,4 +1,4 @@
-import test_tabs { BrowserTab, css, open_tab }
+import test_tabs { BrowserTab, css, open_blank_tab, open_tab }
 import ../helpers { color_at, fill, note_at, pick }
 
 with test_tabs
@@ -110,6 +110,22 @@ test "a press on a label, a press between strips and a touch that's cut off writ
   tab.cancel_touch()
   expect note_at(tab, "B") == "Unknown" and note_at(tab, "E") == "Unknown"
   expect tab.texts(css(".verdict")) == ["Uma’s trip is still possible."]
+}
+
+// On a phone, the diagram lies between the map and the keypad.
+test "scrolling past the diagram to the keypad leaves the junction selected" {
+  tab = open_blank_tab()
+  tab.add_touch_screen()
+  tab.resize(360, 740)
+  tab.visit("/")
+  pick(tab, "Uma")
+  tab.tap("Junction F")
+  (x, y) = place(tab, 4.0, 3.0)
+  tab.finger_down(css("#diagram"), x, y)
+  for up in [10.0, 30.0, 60.0] { tab.finger_move(css("#diagram"), x, y - up) }
+  tab.finger_up()
+  tab.tap("Start on 4")
+  expect note_at(tab, "C") == "Unknown" and note_at(tab, "F") == "Starts on 4"
 }
 
 test "a key that selects something else ends a slide, and nothing is written" {
