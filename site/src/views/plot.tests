@@ -128,6 +128,28 @@ test "scrolling past the diagram to the keypad leaves the junction selected" {
   expect note_at(tab, "C") == "Unknown" and note_at(tab, "F") == "Starts on 4"
 }
 
+// The browser takes a touch over when it turns out to be a scroll or a pinch.
+test "a touch that's cut off leaves the page as it was, wherever it began" {
+  is_pinch = each(false, true)
+  tab = open_uma()
+  fill(tab, "B", 4)
+  tab.click("Junction F")
+  before = tab.screen()
+  for time in [-1.2, 5.0] {
+    for distance in [1.0, 1.5, 2.0, 3.0] {
+      (x, y) = place(tab, time, distance)
+      tab.finger_down(css("#diagram"), x, y)
+      if is_pinch {
+        (other_x, other_y) = place(tab, 9.0, 4.0 - distance)
+        tab.finger_down(css("#diagram"), other_x, other_y, finger: 2)
+      }
+
+      tab.cancel_touch()
+      expect tab.screen() == before
+    }
+  }
+}
+
 test "a key that selects something else ends a slide, and nothing is written" {
   tab = open_uma()
   press(tab, 4.0, 1.0)
