@@ -21,15 +21,17 @@ pub var junction: Size = 0
 pub var courier: Size = 0
 pub var hint: Hint? = none
 
-// A beat that the player is trying at the selected junction, and hasn't written down.
-pub var trial: Beat? = none
+// A beat that the player is trying, and hasn't written down.
+pub data Trial { junction: Size, beat: Beat }
+
+pub var trial: Trial? = none
 
 pub live puzzle = Puzzle(@id.district, @id.number)
 pub live trip = @puzzle.trips[@courier]
 pub live options = options_of(@notes)
 
-pub live tried_options = if @trial is some(beat) {
-  supposing(@options, @junction, beat)
+pub live tried_options = if @trial is some(tried) {
+  supposing(@options, tried.junction, tried.beat)
 } else {
   @options
 }
@@ -88,7 +90,9 @@ pub fn select_courier(index: Size) { (@courier, @trial) = (index, none) }
 
 pub fn select_junction(index: Size) { (@junction, @trial) = (index, none) }
 
-pub fn try_out(beat: Beat?) { @trial = beat }
+pub fn try_out(at: Size, beat: Beat) { @trial = Trial { junction: at, beat } }
+
+pub fn end_trial() { @trial = none }
 
 pub fn write(mark: Mark) {
   catch_up()

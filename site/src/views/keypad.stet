@@ -29,8 +29,8 @@ view BeatKeys(beat: Beat, note: Note) {
       aria-label="Start on {beat}"
       aria-pressed={note.answer() == beat}
       on.click={game.write(:toggle_fill(beat))}
-      on.pointerenter={if not event.touch { game.try_out(beat) }}
-      on.pointerleave={game.try_out(none)}
+      on.pointerenter={if not event.touch { game.try_out(game.junction, beat) }}
+      on.pointerleave={game.end_trial()}
     >
       "{beat}"
     </button>

@@ -17,7 +17,7 @@ pub view Plot() {
     trip: game.trip,
     options: game.tried_options,
     color: colors.courier(game.courier),
-    selected_junction: game.junction,
+    selected_junction: game.trial?.junction else game.junction,
   }
 
   task paint {

@@ -82,6 +82,7 @@ test "a press on a blank strip turns it green from that time" {
   }
 
   expect note_at(tab, "B") == "Starts on 4" and note_at(tab, "C") == "Starts on 1"
+  expect tab.texts(css(".keypad h2")) == ["Junction C"]
 }
 
 test "a strip slides with the pointer, and is written down when it's let go" {
@@ -157,6 +158,7 @@ test "a key that selects something else ends a slide, and nothing is written" {
   point(tab, 6.0, 1.0)
   tab.pointer_up()
   expect note_at(tab, "E") == "Unknown" and note_at(tab, "F") == "Unknown"
+  expect tab.texts(css(".keypad h2")) == ["Junction B"] and note_at(tab, "B") == "Unknown"
 }
 
 test "resting the pointer on a beat tries it in the diagram" {

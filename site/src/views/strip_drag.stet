@@ -1,5 +1,6 @@
 // Sliding a strip in the diagram. It's only a trial until the pointer lets go, so anything else
-// that ends the trial ends the slide too.
+// that ends the trial ends the slide too. Nothing is selected until then either, since a touch may
+// turn out to be a scroll.
 import ../draw/chart { Chart, left_margin }
 import ../game
 import ../rules/signal { Beat, beat_at, start_for_green }
@@ -11,34 +12,41 @@ pub helper strip_drag(chart: Chart) {
   pub var is_over_strip = false
 
   pub fn press(event: PointerEvent) {
-    if event.button != 0 { return }
+    if event.button != 0 or event.x < left_margin { return }
     stop = game.trip.stops[chart.stop_at(event.y) else return]
-    game.select_junction(stop.junction)
-    if event.x < left_margin { return }
 
     // A strip that has its beat stays where it is. A blank one turns green under the pointer.
     now = beat_at(nearest(chart.time_at(event.x)))
     start = game.notes[stop.junction].answer() else start_for_green(stop.street, now)
     @grip = Grip { pointer: event.id, x: event.x, start }
-    game.try_out(start)
+    game.try_out(stop.junction, start)
   }
 
   pub fn move(event: PointerEvent) {
     @is_over_strip = chart.stop_at(event.y) is not none and event.x >= left_margin
     held = @grip else return
-    if held.pointer != event.id or game.trial is none { return }
-    game.try_out(beat_at(held.start + nearest((event.x - held.x) / chart.beat_width())))
+    trial = game.trial else return
+    if held.pointer != event.id { return }
+    slid = nearest((event.x - held.x) / chart.beat_width())
+    game.try_out(trial.junction, beat_at(held.start + slid))
   }
 
   pub fn release(event: PointerEvent) {
-    if @grip?.pointer != event.id { return }
+    if @grip?.pointer != event.id { return select_label(event) }
     @grip = none
-    if game.trial is some(beat) { game.write(:fill(beat)) }
+    trial = game.trial else return
+    game.select_junction(trial.junction)
+    game.write(:fill(trial.beat))
+  }
+
+  fn select_label(event: PointerEvent) {
+    if event.button != 0 or event.x >= left_margin { return }
+    game.select_junction(game.trip.stops[chart.stop_at(event.y) else return].junction)
   }
 
   pub fn cancel() {
     @grip = none
-    game.try_out(none)
+    game.end_trial()
   }
 }
 

@@ -27,7 +27,7 @@ pub view Study() {
       class.explained={@verdict == :explained}
       class.clash={@verdict is :clash(_)}
     >
-      if game.trial is some(beat) { "Trying {beat} at {names.junction(game.junction)}. " }
+      if game.trial is some(trial) { "Trying {trial.beat} at {names.junction(trial.junction)}. " }
       {words.verdict(@verdict, game.trip, @name)}
     </p>
   </section>
