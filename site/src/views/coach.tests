@@ -69,6 +69,17 @@ test "a hint names only the beats that are still open" {
   expect note_at(tab, "D") == "Starts on 3, 4 or 5"
 }
 
+// Uma would have met that green with 4 or 5 too.
+test "a hint that leaves one beat doesn't credit its trip with the player's crossings-out" {
+  tab = open_tab(with_a_green)
+  tab.click("Junction D")
+  for beat in [0, 4, 5] { tab.click("Cross out {beat}") }
+  tab.click("Hint")
+  expect advice(tab) == "{umas_green} So D can’t start on 1 or 2, which leaves 3."
+  tab.click("Fill in 3")
+  expect note_at(tab, "D") == "Starts on 3"
+}
+
 test "a hint goes once it's been followed by hand, or when another beat is crossed out" {
   tab = open_tab(with_a_green)
   tab.click("Hint")
