@@ -2,7 +2,7 @@
 import ./names { series }
 import ./rules/hint { Deduction, Hint, Refutation }
 import ./rules/progress { Passage }
-import ./rules/signal { beat_at }
+import ./rules/signal { beat_at, cycle }
 import ./rules/trip { Trip }
 
 pub fn explain(hint: Hint, trips: [Trip]) -> Text {
@@ -41,9 +41,12 @@ fn times(moments: [Int]) -> Text {
   if beats == moments { listed } else { "{listed} (beat {series(beats, "or")})" }
 }
 
+// The trip may allow beats that the player has already crossed out, so it gets no credit for those.
 fn conclusion(deduction: Deduction, junction: Str) -> Text {
-  if deduction.left is [only] { return "That rules out every start but {only}." }
-  "So {junction} can’t start on {series(deduction.ruled_out, "or")}."
+  denial = "So {junction} can’t start on {series(deduction.ruled_out, "or")}"
+  [only] = deduction.left else return "{denial}."
+  if deduction.ruled_out.size == cycle - 1 { return "That rules out every start but {only}." }
+  "{denial}, which leaves {only}."
 }
 
 fn rebuttal(refutation: Refutation, junction: Str) -> Text {
