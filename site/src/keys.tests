@@ -1,4 +1,4 @@
-import test_tabs { open_tab }
+import test_tabs { BrowserTab, open_tab }
 import ./helpers { note_at, show_solution }
 
 with test_tabs
@@ -34,4 +34,23 @@ test "the keys do nothing behind the help" {
   tab.press("3")
   tab.click("Got it")
   expect note_at(tab, "A") == "Unknown"
+}
+
+fn hold(tab: BrowserTab, key: Str, repeats: Int) {
+  tab.key_down(key)
+  for _ in 0..repeats { tab.key_repeat(key) }
+  tab.key_up(key)
+}
+
+test "a beat that's held a moment too long is crossed out, and not filled in" {
+  tab = open_tab("/")
+  tab.press("x")
+  hold(tab, "3", 1)
+  expect note_at(tab, "A") == "Starts on 0, 1, 2, 4 or 5"
+}
+
+test "holding the hint's key gives one hint, and not the whole solution" {
+  tab = open_tab("/")
+  hold(tab, "h", 20)
+  expect tab.is_visible("Fill in 0") and note_at(tab, "D") == "Unknown"
 }
