@@ -54,3 +54,30 @@ test "holding the hint's key gives one hint, and not the whole solution" {
   hold(tab, "h", 20)
   expect tab.is_visible("Fill in 0") and note_at(tab, "D") == "Unknown"
 }
+
+fn after_holding(key: Str, repeats: Int) -> (Text, Text?) {
+  tab = open_tab("/", browser: "{repeats} repeats")
+  tab.press("4")
+  hold(tab, key, repeats)
+  (tab.screen(), note_at(tab, "A"))
+}
+
+const keys_that_write =
+  commands.filter(it => it.id is :write(_) | :hint and not it.keys.has(' ')).map(it => it.keys)
+
+test "a key that writes does the same, however long it's held" {
+  key = each(keys_that_write)
+  expect after_holding(key, 1) == after_holding(key, 0)
+}
+
+test "the keys that move and undo go on while they're held" {
+  tab = open_tab("/")
+  tab.press("1")
+  hold(tab, "right", 1)
+  tab.press("2")
+  expect note_at(tab, "C") == "Starts on 2"
+  tab.key_down("ctrl")
+  hold(tab, "z", 1)
+  tab.key_up("ctrl")
+  expect note_at(tab, "A") == "Unknown" and note_at(tab, "C") == "Unknown"
+}
