@@ -43,6 +43,9 @@ var listener = Listener()
 
 pub fn press(event: KeyEvent) {
   deed = @listener.press(event, commands) else return
+
+  // A second press takes a mark back, or follows a hint, so holding the key mustn't count as one.
+  if event.repeat and deed is :write(_) | :hint { return }
   match deed {
     :write(mark) => game.write(mark)
     :move(east, south) => move(east, south)
