@@ -24,6 +24,13 @@ test "a link opens its puzzle, and a broken one opens the usual puzzle" {
   expect tab.address() == "/?district=market&puzzle=1"
 }
 
+test "a friend's puzzle is still there after a look at another district" {
+  tab = open_tab("/?district=downtown&puzzle=77")
+  tab.click("Market")
+  tab.click("Downtown")
+  expect tab.address() == "/?district=downtown&puzzle=77"
+}
+
 test "a hint, the solution and starting over are each one step to undo" {
   tab = open_tab("/")
   tab.click("Hint")
