@@ -31,6 +31,21 @@ test "a friend's puzzle is still there after a look at another district" {
   expect tab.address() == "/?district=downtown&puzzle=77"
 }
 
+test "a district's button goes back to the puzzle that was left there, however that was reached" {
+  is_by_link = each(true, false)
+  is_written_on = each(false, true)
+  has_earlier_notes = each(false, true)
+  tab = open_tab("/?district=village&puzzle=4")
+  if has_earlier_notes { tab.press("1") }
+  if is_by_link { tab.visit("/?district=village&puzzle=5") } else { tab.click("Next number") }
+  if is_written_on { tab.press("2") }
+  tab.click("Market")
+  tab.click("Old Town")
+  expect tab.address() == "/?district=village&puzzle=5"
+  tab.click("Previous number")
+  expect note_at(tab, "A") == if has_earlier_notes { "Starts on 1" } else { "Unknown" }
+}
+
 test "a hint, the solution and starting over are each one step to undo" {
   tab = open_tab("/")
   tab.click("Hint")
