@@ -56,6 +56,9 @@ task update_address {
 pub fn open(next: PuzzleId) {
   if next == @id { return }
   catch_up()
+
+  // The puzzle that's being left isn't on the shelf yet, if it came by a link.
+  save()
   (@id, @junction, @courier) = (next, 0, 0)
   begin_from(@saved.value.notes(next))
   save()
