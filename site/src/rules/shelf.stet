@@ -1,6 +1,7 @@
 // The puzzles that the player has opened, with their notes. This is what the browser keeps.
 import json { Json }
 import ./note { Note }
+import ./signal { Beat }
 import ./town { District }
 
 pub const last_number = 999_999
@@ -84,4 +85,11 @@ pub fn Shelf.put(edit self, id: PuzzleId, take notes: List<Note>) {
   }
 }
 
-fn is_blank(notes: [Note]) -> Bool { notes.all(note => note == Note()) }
+fn is_blank(notes: [Note]) -> Bool {
+  // Blank notes get thrown away, so a single mark anywhere has to count.
+  claim result == every note in notes {
+    every beat: Beat { note.allows(beat) }
+  }
+
+  notes.all(note => note == Note())
+}

@@ -22,7 +22,11 @@ pub table Street | label: Str {
 }
 
 // Time is counted in beats, and the cycle begins again at every sixth.
-pub fn beat_at(time: Int) -> Beat { time.floor_mod(cycle) }
+pub fn beat_at(time: Int) -> Beat {
+  claim (time - result) % 6 == 0
+
+  time.floor_mod(cycle)
+}
 
 pub fn is_green(start: Beat, street: Street, now: Beat) -> Bool {
   is_first_half = beat_at(now - start) < half_cycle
