@@ -9,6 +9,20 @@ It's a web page written in Stet, whose pages are experimental. It has only been 
     stet test           # the page's tests need Chromium
     stet prove
 
+## Open questions
+
+The brief doesn't settle these. Each can lose a player's notes, or write where they didn't mean to.
+
+1. **Should a district keep more than 100 puzzles' notes?** The first mark on a 101st deletes the
+   notes that were opened longest ago, with no warning, and Undo doesn't bring them back. The
+   alternative is to keep all that the browser has room for.
+2. **Should "Start over" ask first?** It doesn't, since Undo takes it back. But Undo's history ends
+   at a reload, a change of puzzle or another tab's mark, and the notes are then gone for good.
+3. **Should a digit go to the junction that has the focus?** It goes to the selected one. The arrows
+   move both, but Tab moves only the focus, until Enter or Space selects.
+4. **Should `x` wait for its digit?** After a pause it's forgotten, and the digit fills the beat in.
+   The alternative is a crossing-out mode that shows on the keypad.
+
 ## How to play
 
 - **Pick a report.** The map shows its route. The diagram of distance against time shows the
@@ -58,21 +72,22 @@ player's notes allow.
 
 **Notes and the win**
 
-- A junction always has a beat that isn't crossed out.
+- A junction always has a beat that isn't crossed out. What each key of the keypad does to a note
+  is only tested.
 - The player wins just when their notes leave one beat at each junction, and those explain every
   trip.
 - Notes that are put on the shelf are the ones that come back. That loses no notes on another
   puzzle, unless the new ones aren't blank and their district already has notes on 100 others. That
-  only the oldest then go is tested.
+  only the oldest then go is tested, and so is that the page puts the newest notes there.
 
 **Hints**
 
 - There's a hint just when the puzzle isn't solved. Finding one always ends, and can't panic unless
   it runs out of stack.
 - While the notes have a mistake, the hint is about a mistake, and it never calls a right note wrong.
-- A deduction's trip passes its junction, and rules out just the beats that it names, of which
-  there's at least one. The waits that it lists are just those that some open timing gives while
-  explaining the report.
+- A deduction's trip passes its junction. Of the beats still open there, it rules out just those
+  that the hint names, of which there's at least one. The waits that it lists are just those that
+  some open timing gives while explaining the report.
 - A wrong answer is blamed on a trip that couldn't have gone as reported with that beat, were the
   rest of its route right. It's called evident just when the player's right notes are enough to show
   that.
@@ -94,22 +109,26 @@ player's notes allow.
 
 ## What's checked as it runs
 
-- A trip that passes a junction twice can't be built. Saved notes that cross out all six beats of a
-  junction aren't read back.
+- A trip that passes a junction twice can't be built.
+- If any saved note is damaged, or crosses out all six beats, the page starts with an empty shelf.
+  The browser keeps the old text under another key.
 - The page has to pass the rules one note for each junction, and a trip of that district.
 
 ## What's only tested
 
 - Puzzles get made, and a number keeps its puzzle. Fingerprints pin the routes, times, complaints
   and solutions of 27 puzzles in each district, and one puzzle is read back in the browser too.
+  One run outside the tests made all 999,999 of each district, and none had more than 27 trips.
 - The definition of "explains" that the proofs use is right. It's compared with a separate model
   that tries every open timing of a trip past one to five lights, as are what a trip rules out, the
   diagram's times, and a report's mark and reason.
 - Following the hints solves the puzzle, from generated notes that may be wrong. Every single wrong
   answer in twelve puzzles is tried against the model, and an evident mistake comes before others.
 - The words of each kind of hint and of each reason, and that a hint goes when its notes change.
+  The beats that a deduction's words rule out are compared with the model, through 36 puzzles.
 - The page itself: its words and figures, chosen pixels of the map, the diagram and the traffic,
-  dragging, the keys, undo, saving, two tabs at once, and a phone's layout.
+  dragging, a touch that turns into a scroll, the keys (held down too), undo, saving, two tabs at
+  once, a tab that missed another's save, and a phone's layout.
 
 ## The code
 
