@@ -9,20 +9,6 @@ It's a web page written in Stet, whose pages are experimental. It has only been 
     stet test           # the page's tests need Chromium
     stet prove
 
-## Open questions
-
-The brief doesn't settle these. Each can lose a player's notes, or write where they didn't mean to.
-
-1. **Should a district keep more than 100 puzzles' notes?** The first mark on a 101st deletes the
-   notes that were opened longest ago, with no warning, and Undo doesn't bring them back. The
-   alternative is to keep all that the browser has room for.
-2. **Should "Start over" ask first?** It doesn't, since Undo takes it back. But Undo's history ends
-   at a reload, a change of puzzle or another tab's mark, and the notes are then gone for good.
-3. **Should a digit go to the junction that has the focus?** It goes to the selected one. The arrows
-   move both, but Tab moves only the focus, until Enter or Space selects.
-4. **Should `x` wait for its digit?** After a pause it's forgotten, and the digit fills the beat in.
-   The alternative is a crossing-out mode that shows on the keypad.
-
 ## How to play
 
 - **Pick a report.** The map shows its route. The diagram of distance against time shows the
@@ -36,8 +22,34 @@ The brief doesn't settle these. Each can lose a player's notes, or write where t
 - When every junction is right, all the traffic runs together, and you can pause it or wind it back.
 
 There are four districts, of 4 to 16 lights, each with numbered puzzles. The address names the
-puzzle, so you can send it to a friend. The browser keeps your notes on the latest 100 puzzles of
-each district that you've written on. "How to play" lists the keys.
+puzzle, so you can send it to a friend. "How to play" lists the keys.
+
+## Your notes, and where they go
+
+These must always hold:
+
+- Nothing that you do on one puzzle erases your saved notes on another, however many you've played.
+- When a junction has the focus, it's the selected one.
+- A digit crosses out just when the keypad says that it will.
+
+**Every puzzle's notes are kept.** If the browser runs out of room, the page says that they couldn't
+be saved, and deletes nothing to make room. Once there's room, the next mark saves this puzzle's
+notes as they show, keeps what other tabs have saved, and takes the notice away. Of the puzzles that
+you only looked at, just the latest in each district is remembered.
+
+**"Start over" asks first.** "Keep them" or Escape changes nothing, not even a hint or Undo. "Erase
+my notes" is one step to undo.
+
+**The map is one stop for Tab.** Tab lands on the selected junction from either side, the arrows
+move about, and the next Tab leaves with the selection unchanged. While the focus is in the map it
+goes with the selection, as when a hint moves that. Only the arrows bring it there from elsewhere.
+
+**`x` waits for its digit,** however long that takes. Meanwhile the keypad says "Crossing out: press
+a beat", and a screen reader is told. The next digit from 0 to 5 crosses out, or takes a
+crossing-out back, and ends the wait even if that beat is the last one left. Escape or a second `x`
+ends it and writes nothing. Any other key, a click or a touch ends it and then does what it always
+does, so a click on one of the keypad's beats still fills it in. Shift, Ctrl, Alt or Meta alone
+doesn't end it, and a held `x` is one press.
 
 ## The rules
 
