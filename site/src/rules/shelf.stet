@@ -5,7 +5,6 @@ import ./signal { Beat }
 import ./town { District }
 
 pub const last_number = 999_999
-const kept_per_district = 100
 
 pub type PuzzleNumber = Int where 1 <= it <= last_number
 pub data PuzzleId { district: District, number: PuzzleNumber }
@@ -62,27 +61,20 @@ pub fn Shelf.put(edit self, id: PuzzleId, take notes: List<Note>) {
   claim @latest() == id
   claim if notes.size == id.district.junction_count() { @notes(id) == notes }
 
-  // Notes on other puzzles are only ever lost to new notes, in a district that has its hundred.
-  spec is_full = (old @folders).count(
-    it => it.id.district == id.district and it.id != id and not is_blank(it.notes)
-  ) >= 100
+  // Notes on other puzzles are never lost, or made up.
   claim every folder in old @folders {
-    if folder.id != id and not is_blank(folder.notes) and not @folders.has(folder) {
-      folder.id.district == id.district and is_full and not is_blank(notes)
-    }
+    folder.id == id or is_blank(folder.notes) or @folders.has(folder)
   }
 
-  // A puzzle that was only glanced at mustn't push out one that has notes.
-  is_glance = is_blank(notes)
+  claim every folder in @folders { folder.id == id or (old @folders).has(folder) }
+
+  // Puzzles that were only looked at don't pile up.
+  claim @folders.count(it => it.id.district == id.district and is_blank(it.notes)) <= 1
+
   @folders.retain(
     folder => folder.id != id and not (folder.id.district == id.district and is_blank(folder.notes))
   )
   @folders.push(Folder { id, notes })
-  if is_glance { return }
-  if @folders.count(folder => folder.id.district == id.district) <= kept_per_district { return }
-  if @folders.find_where(folder => folder.id.district == id.district) is some(oldest) {
-    _ = @folders.remove(oldest)
-  }
 }
 
 fn is_blank(notes: [Note]) -> Bool {

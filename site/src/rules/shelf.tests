@@ -13,34 +13,27 @@ test "leafing through puzzles loses no notes" {
   shelf.put(first, begun())
   for steps in 1..300 { shelf.put(first.plus(steps), blank()) }
   expect shelf.notes(first) == begun() and shelf.latest().number == 300
+  expect shelf.folders.size == 2
 }
 
-test "the latest hundred puzzles of a district are kept" {
+test "every puzzle's notes are kept, in this district and in others" {
   var shelf = Shelf()
-  for steps in 0..=100 { shelf.put(first.plus(steps), begun()) }
-  expect shelf.notes(first) == blank() and shelf.notes(first.plus(1)) == begun()
+  (elsewhere, notes) = (PuzzleId { district: :market, number: 1 }, begun() + [Note(), Note()])
+  shelf.put(elsewhere, notes)
+  for steps in 0..1000 { shelf.put(first.plus(steps), begun()) }
+  for steps in 0..1000 { expect shelf.notes(first.plus(steps)) == begun() }
+  expect shelf.notes(elsewhere) == notes and shelf.notes(first.plus(1000)) == blank()
 }
 
 expect first.plus(-1).plus(1) == first
 expect PuzzleId.parse("village", "1") == first
 expect PuzzleId.parse("village", each("0", "", "x", "1000000")) is none
 
-test "a glance at one more puzzle pushes nothing off a full shelf" {
-  var shelf = Shelf()
-  for steps in 0..100 { shelf.put(first.plus(steps), begun()) }
-  shelf.put(first.plus(100), blank())
-  expect shelf.notes(first) == begun() and shelf.latest().number == 101
-  shelf.put(first.plus(100), begun())
-  expect shelf.notes(first) == blank() and shelf.notes(first.plus(1)) == begun()
-}
-
-// Each number is near one end of the shelf, so that the steps often meet the limit and each other.
+// Each number is near one end of the shelf, so that the steps often meet each other.
 type Number = Int where 1 <= it <= 4 or 99 <= it <= 103
 data Visit { is_village: Bool, number: Number, is_written_on: Bool }
 
-test "a nearly full shelf keeps what a plain list of the latest hundred does" (
-  visits: List<Visit>,
-) {
+test "a long shelf keeps what a plain list does" (visits: List<Visit>) {
   var shelf = Shelf(), kept = List<Int>()
   for number in 1..=99 {
     shelf.put(PuzzleId { ..first, number }, begun())
@@ -57,7 +50,7 @@ test "a nearly full shelf keeps what a plain list of the latest hundred does" (
     shelf.put(PuzzleId { ..first, number }, if visit.is_written_on { begun() } else { blank() })
     kept.retain(other => other != number)
     if visit.is_written_on { kept.push(number) }
-    if kept.size > 100 { _ = kept.remove(0) }
+    expect shelf.folders.count(it => it.id.district == :village) <= kept.size + 1
     expect shelf.latest_in(:village).number == number
   }
 
@@ -74,12 +67,4 @@ test "saved notes are read back, unless they leave a junction no beat" {
   expect shelf.notes(first).map(note => note.options().size) == [1, 6, 6, 4]
   expect shelf.notes(first)[0].answer() == 2
   expect json.try_decode<Shelf>(saved.replace("[0,5]", "[0,1,2,3,4,5]")) is none
-}
-
-test "a full district drops its own oldest notes, and not another district's" {
-  var shelf = Shelf()
-  (elsewhere, notes) = (PuzzleId { district: :market, number: 1 }, begun() + [Note(), Note()])
-  shelf.put(elsewhere, notes)
-  for steps in 0..=100 { shelf.put(first.plus(steps), begun()) }
-  expect shelf.notes(elsewhere) == notes and shelf.notes(first) == blank()
 }

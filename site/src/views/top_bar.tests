@@ -1,4 +1,4 @@
-import test_tabs { css, open_tab }
+import test_tabs { css, open_tab, role }
 import ../helpers { fill, note_at, pick, show_solution }
 
 with test_tabs
@@ -15,6 +15,22 @@ test "each puzzle keeps its own notes, and the page reopens where it was left" {
   expect later.address() == "/?district=village&puzzle=2" and note_at(later, "A") == "Starts on 5"
   later.click("Market")
   expect note_at(later, "F") == "Starts on 2" and note_at(later, "A") == "Unknown"
+}
+
+test "the notes on 150 puzzles are all there after a reload" {
+  set_time_limit(3m)
+  tab = open_tab("/?district=village&puzzle=1")
+  for _ in 1..=150 {
+    tab.press("1")
+    tab.click(role(:button, "Next number"))
+  }
+
+  tab.reload()
+  expect tab.is_visible("No. 151") and note_at(tab, "A") == "Unknown"
+  for number in [1, 50, 150] {
+    tab.visit("/?district=village&puzzle={number}")
+    expect note_at(tab, "A") == "Starts on 1"
+  }
 }
 
 test "a link opens its puzzle, and a broken one opens the usual puzzle" {
