@@ -66,3 +66,21 @@ test "whatever the player does next, a tab that missed a save ends up like one t
   move = each(moves_that_save)
   expect outcome(move, false) == outcome(move, true)
 }
+
+const notice = "Your changes couldn't be saved on this device."
+
+test "saving recovers once there's room, though another tab has saved meanwhile" {
+  tab = open_tab("/")
+  tab.set_storage_full(true)
+  fill(tab, "A", 1)
+  expect tab.is_visible(notice)
+  tab.set_storage_full(false)
+  other = open_tab("/?district=village&puzzle=1")
+  fill(other, "A", 2)
+  fill(tab, "B", 4)
+  expect not tab.is_visible(notice)
+  tab.reload()
+  other.reload()
+  expect note_at(tab, "A") == "Starts on 1" and note_at(tab, "B") == "Starts on 4"
+  expect note_at(other, "A") == "Starts on 2"
+}
