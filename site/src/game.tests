@@ -1,4 +1,4 @@
-import test_tabs { open_tab }
+import test_tabs { BrowserTab, open_tab }
 import ./helpers { fill, note_at }
 
 with test_tabs
@@ -34,6 +34,14 @@ test "opening a puzzle keeps the notes that were saved while the tab wasn't list
 
 type Move = press(Text) | click(Text) | give_up
 
+fn make(tab: BrowserTab, move: Move) {
+  match move {
+    :press(pressed) => tab.press(pressed)
+    :click(label) => tab.click(label)
+    :give_up => helpers.show_solution(tab)
+  }
+}
+
 const moves_that_save: List<Move> = [
   :press("1"),
   :press("backspace"),
@@ -52,12 +60,7 @@ fn outcome(move: Move, is_heard: Bool) -> (Text?, Text, List<Text?>) {
   tab = open_tab("/", browser: "{is_heard}")
   for pressed in ["1", "right", "2", "ctrl+z", "h"] { tab.press(pressed) }
   tab.store(:local, key, saved_elsewhere, is_heard: is_heard)
-  match move {
-    :press(pressed) => tab.press(pressed)
-    :click(label) => tab.click(label)
-    :give_up => helpers.show_solution(tab)
-  }
-
+  make(tab, move)
   (tab.stored(:local, key), tab.address(), ["A", "B", "D"].map(it => note_at(tab, it)))
 }
 
@@ -83,4 +86,53 @@ test "saving recovers once there's room, though another tab has saved meanwhile"
   other.reload()
   expect note_at(tab, "A") == "Starts on 1" and note_at(tab, "B") == "Starts on 4"
   expect note_at(other, "A") == "Starts on 2"
+}
+
+const puzzles: List<Text> = [
+  "/?district=market&puzzle=1",
+  "/?district=market&puzzle=2",
+  "/?district=village&puzzle=1",
+]
+
+// A tab plays with no room, another saves, and the first goes on to make one more mark.
+data Outage { before: List<Move>, after: List<Move> = [] }
+
+const outages: List<Outage> = [
+  Outage { before: [:press("1")] },
+  Outage { before: [:click("Next number")] },
+  Outage { before: [:press("1"), :click("Next number"), :press("2")] },
+  Outage { before: [:press("1")], after: [:click("Old Town")] },
+  Outage {
+    before: [:press("backspace"), :click("Next number")],
+    after: [:click("Previous number")],
+  },
+]
+
+// What A, B and C say on each puzzle when it's next loaded.
+fn notes_after(outage: Outage, elsewhere: Str, is_full: Bool) -> List<Text?> {
+  tab = open_tab("/", browser: "{is_full}")
+  tab.press("0")
+  tab.set_storage_full(is_full)
+  for move in outage.before { make(tab, move) }
+  expect tab.is_visible(notice) == is_full
+  tab.set_storage_full(false)
+  other = open_tab(elsewhere, browser: "{is_full}")
+  fill(other, "C", 5)
+  other.close()
+  for move in outage.after { make(tab, move) }
+  fill(tab, "B", 4)
+  expect not tab.is_visible(notice)
+  var found = List<Text?>()
+  for address in puzzles {
+    tab.visit(address)
+    for junction in ["A", "B", "C"] { found.push(note_at(tab, junction)) }
+  }
+
+  found
+}
+
+test "once there's room, one mark leaves all the notes as if there had always been room" {
+  set_time_limit(3m)
+  (outage, elsewhere) = (each(outages), each(puzzles))
+  expect notes_after(outage, elsewhere, true) == notes_after(outage, elsewhere, false)
 }
