@@ -34,8 +34,10 @@ These must always hold:
 
 **Every puzzle's notes are kept.** If the browser runs out of room, the page says that they couldn't
 be saved, and deletes nothing to make room. Once there's room, the next mark saves this puzzle's
-notes as they show, keeps what other tabs have saved, and takes the notice away. Of the puzzles that
-you only looked at, just the latest in each district is remembered.
+notes as they show, keeps what other tabs have saved, and takes the notice away. It also saves
+what you wrote on other puzzles meanwhile. If another tab has written on the same puzzle, you get
+both tabs' notes, and the later one where they differ about a junction. Of the puzzles that you only
+looked at, just the latest in each district is remembered.
 
 **"Start over" asks first.** "Keep them" or Escape changes nothing, not even a hint or Undo. "Erase
 my notes" is one step to undo.

@@ -1,8 +1,10 @@
 // The puzzle that's being played, the player's notes on it, and what they've selected.
+import json
 import router
 import storage
 import extra/undo { History }
 import ./rules/deduce { supposing }
+import ./rules/drafts { Drafts }
 import ./rules/hint { Hint, find }
 import ./rules/note { Mark, Note, options_of }
 import ./rules/puzzle { Puzzle }
@@ -11,7 +13,11 @@ import ./rules/signal { Beat }
 import ./rules/town { District }
 import ./rules/verdict
 
-live saved = storage.slot("couriers-red-lights", Shelf(), on.outside_change: take_saved_notes())
+const storage_key = "couriers-red-lights"
+
+live saved = storage.slot(storage_key, Shelf())
+live other_tabs = storage.watch(storage_key, on.outside_change: catch_up())
+var drafts = Drafts()
 
 pub var id = linked_puzzle() else @saved.value.latest()
 pub var notes = @saved.value.notes(@id)
@@ -60,22 +66,35 @@ pub fn open(next: PuzzleId) {
   // The puzzle that's being left isn't on the shelf yet, if it came by a link.
   save()
   (@id, @junction, @courier) = (next, 0, 0)
-  begin_from(@saved.value.notes(next))
+  begin_from(newest().notes(next))
   save()
 }
 
 pub fn open_district(district: District) {
-  catch_up()
-  if district != @id.district { open(@saved.value.latest_in(district)) }
+  if district != @id.district { open(newest().latest_in(district)) }
 }
 
-// A tab that was frozen isn't told of another's saves. Saving replaces all of a puzzle's notes, so
-// whatever leads to a save has to begin with this.
-fn catch_up() { @saved.read_again() }
+// What the browser has now. After a failed save the slot no longer follows that, so it's read here.
+fn stored() -> Shelf {
+  if @saved.has_failed {
+    text = Storage.get(:local, storage_key) else return Shelf()
+    return json.try_decode<Shelf>(text) else Shelf()
+  }
 
-// Another tab has saved something, which may be about a different puzzle.
-fn take_saved_notes() {
-  theirs = @saved.value.notes(@id)
+  @saved.read_again()
+  @saved.value
+}
+
+fn newest() -> Shelf {
+  var shelf = stored()
+  @drafts.lay_on(edit shelf)
+  shelf
+}
+
+// Takes in what other tabs have saved on this puzzle. A tab that was frozen isn't told of that, and
+// saving replaces all of a puzzle's notes, so whatever leads to a save has to begin with this.
+fn catch_up() {
+  theirs = newest().notes(@id)
   if theirs != @notes { begin_from(theirs) }
 }
 
@@ -84,9 +103,13 @@ fn begin_from(take kept: List<Note>) {
   @history.clear()
 }
 
+// The slot's `change` won't do, since it fails for good if another tab saves after a failure.
 fn save() {
-  (current, written) = (@id, @notes)
-  @saved.change(it => it.put(current, written))
+  var shelf = stored()
+  @drafts.put(shelf, @id, @notes)
+  @drafts.lay_on(edit shelf)
+  @saved.set(shelf)
+  if not @saved.has_failed { @drafts = Drafts() }
 }
 
 pub fn select_courier(index: Size) { (@courier, @trial) = (index, none) }

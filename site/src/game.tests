@@ -136,3 +136,38 @@ test "once there's room, one mark leaves all the notes as if there had always be
   (outage, elsewhere) = (each(outages), each(puzzles))
   expect notes_after(outage, elsewhere, true) == notes_after(outage, elsewhere, false)
 }
+
+test "a tab that can't save still shows its own notes, and what another tab adds to them" {
+  tab = open_tab("/")
+  tab.set_storage_full(true)
+  fill(tab, "A", 1)
+  tab.store(:local, key, saved_elsewhere)
+  expect note_at(tab, "A") == "Starts on 1" and note_at(tab, "B") == "Starts on 4"
+  tab.click("Old Town")
+  tab.click("Market")
+  expect note_at(tab, "A") == "Starts on 1" and tab.is_visible(notice)
+  expect tab.stored(:local, key) == saved_elsewhere
+}
+
+test "damaged notes are set aside, and not written over, even after a failed save" {
+  tab = open_tab("/")
+  tab.store(:local, key, "nonsense")
+  tab.reload()
+  tab.set_storage_full(each(false, true))
+  fill(tab, "A", 1)
+  tab.set_storage_full(false)
+  fill(tab, "B", 4)
+  tab.reload()
+  expect note_at(tab, "A") == "Starts on 1" and tab.stored(:local, "{key}.unread") == "nonsense"
+}
+
+test "a save that's damaged while this tab has no room is set aside too" {
+  tab = open_tab("/")
+  tab.set_storage_full(true)
+  fill(tab, "A", 1)
+  tab.set_storage_full(false)
+  tab.store(:local, key, "nonsense", is_heard: each(true, false))
+  fill(tab, "B", 4)
+  tab.reload()
+  expect note_at(tab, "A") == "Starts on 1" and tab.stored(:local, "{key}.unread") == "nonsense"
+}

@@ -41,6 +41,12 @@ pub fn Shelf.latest_in(self, district: District) -> PuzzleId {
     else PuzzleId { district, number: 1 }
 }
 
+pub spec fn Shelf.has_written(self, id: PuzzleId, notes: List<Note>) -> Bool {
+  any folder in @folders {
+    folder.id == id and folder.notes == notes and not is_blank(folder.notes)
+  }
+}
+
 pub fn Shelf.notes(self, id: PuzzleId) -> List<Note> {
   claim result.size == id.district.junction_count()
   claim if any folder in @folders { folder.id == id and folder.notes.size == result.size } {

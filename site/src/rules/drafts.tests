@@ -1,0 +1,69 @@
+import ./signal { Beat }
+
+type Few = Int where 1 <= it <= 2
+data Spot { is_village: Bool, number: Few, junction: Few }
+type Step = mark(Spot, Beat?) | look(Spot) | mark_elsewhere(Spot) | find_room
+type Steps = List<Step> where it.size <= 31
+
+fn Spot.id(self) -> PuzzleId {
+  PuzzleId { district: if @is_village { :village } else { :market }, number: @number }
+}
+
+fn filled(beat: Beat?) -> Note {
+  var note = Note()
+  if beat is some(start) { note.apply(:fill(start)) }
+  note
+}
+
+// A tab can only notice another's note if it differs, so each turn's is one that's never been seen.
+fn new_note(turn: Int) -> Note {
+  var note = Note()
+  for beat in 0..5 {
+    if ((turn + 1) >> beat) % 2 == 1 { note.cross_out(beat) }
+  }
+
+  note
+}
+
+fn with_drafts(take shelf: Shelf, drafts: Drafts) -> Shelf {
+  var shown = shelf
+  drafts.lay_on(edit shown)
+  shown
+}
+
+test "each junction shows the last note that any tab wrote there" (steps: Steps) {
+  var stored = Shelf(), drafts = Drafts(), last_written = Map<Spot, Note>()
+  for turn, step in steps {
+    match step {
+      :mark(spot, _) | :look(spot) => {
+        var notes = with_drafts(stored, drafts).notes(spot.id())
+        if step is :mark(_, beat) {
+          notes[spot.junction] = filled(beat)
+          last_written[spot] = filled(beat)
+        }
+
+        drafts.put(stored, spot.id(), notes)
+        expect with_drafts(stored, drafts).latest() == spot.id()
+      }
+      :mark_elsewhere(spot) => {
+        var notes = stored.notes(spot.id())
+        notes[spot.junction] = new_note(turn)
+        last_written[spot] = notes[spot.junction]
+        stored.put(spot.id(), notes)
+      }
+      :find_room => (stored, drafts) = (with_drafts(stored, drafts), Drafts())
+    }
+
+    shown = with_drafts(stored, drafts)
+    for spot, note in last_written { expect shown.notes(spot.id())[spot.junction] == note }
+  }
+}
+
+test "leafing through puzzles with no room piles up no drafts" {
+  var drafts = Drafts()
+  for number in 1..=300 {
+    drafts.put(Shelf(), PuzzleId { district: :village, number }, List.filled(4, Note()))
+  }
+
+  expect drafts.drafts.size == 1
+}
