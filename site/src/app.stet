@@ -10,6 +10,8 @@ import ./views/study { Study }
 import ./views/top_bar { TopBar }
 import ./views/town_map { TownMap }
 
+claim before game.start_over() { dialog.confirm returned true }
+
 view Page() {
   <div class="dark page" on.keydown={keys.press(event)}>
     <TopBar/>

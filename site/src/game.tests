@@ -32,13 +32,14 @@ test "opening a puzzle keeps the notes that were saved while the tab wasn't list
   expect note_at(tab, "B") == "Starts on 4"
 }
 
-type Move = press(Text) | click(Text) | give_up
+type Move = press(Text) | click(Text) | give_up | start_over
 
 fn make(tab: BrowserTab, move: Move) {
   match move {
     :press(pressed) => tab.press(pressed)
     :click(label) => tab.click(label)
     :give_up => helpers.show_solution(tab)
+    :start_over => helpers.start_over(tab)
   }
 }
 
@@ -49,7 +50,7 @@ const moves_that_save: List<Move> = [
   :press("ctrl+z"),
   :press("ctrl+shift+z"),
   :click("Cross out 3"),
-  :click("Start over"),
+  :start_over,
   :click("Next number"),
   :click("Old Town"),
   :give_up,

@@ -2,7 +2,7 @@
 //
 //     A 1    B 4    C 5
 //     D 0    E 3    F 4
-import test_tabs { BrowserTab, css }
+import test_tabs { BrowserTab, css, role }
 
 pub fn fill(tab: BrowserTab, junction: Str, beat: Int) {
   tab.click("Junction {junction}")
@@ -14,6 +14,11 @@ pub fn pick(tab: BrowserTab, courier: Str) { tab.click(css(".report strong", tex
 pub fn show_solution(tab: BrowserTab) {
   tab.click("Show the solution")
   tab.click("Show it")
+}
+
+pub fn start_over(tab: BrowserTab) {
+  tab.click(role(:button, "Start over"))
+  tab.click("Erase my notes")
 }
 
 pub fn note_at(tab: BrowserTab, junction: Str) -> Text? {

@@ -1,5 +1,6 @@
 // The title, the choice of puzzle, and the buttons that act on all of it.
 import icons { Icon }
+import widgets/dialog
 import ../game
 import ../rules/town { District }
 import ./help { Help }
@@ -40,13 +41,25 @@ pub view TopBar() {
       <Tool label="Redo" disabled={not game.can_redo} on.click={game.step_forward()}>
         <Icon name={icons.redo_2}/>
       </Tool>
-      <Tool label="Start over" disabled={game.is_blank} on.click={game.start_over()}>
+      <Tool label="Start over" disabled={game.is_blank} on.click={await ask_to_start_over()}>
         <Icon name={icons.eraser}/>
       </Tool>
       <button on.click={@shows_help = true}>"How to play"</button>
     </div>
   </header>
   if @shows_help { <Help on.close={@shows_help = false}/> }
+}
+
+fn ask_to_start_over() {
+  if await dialog.confirm(
+    "Start over?",
+    detail: "This erases your notes on this puzzle.",
+    accept: "Erase my notes",
+    decline: "Keep them",
+    is_destructive: true,
+  ) {
+    game.start_over()
+  }
 }
 
 view Tool(label: Str, children: view(), ...button) {

@@ -1,5 +1,5 @@
 import test_tabs { css, open_tab, role }
-import ../helpers { fill, note_at, pick, show_solution }
+import ../helpers { fill, note_at, pick, show_solution, start_over }
 
 with test_tabs
 
@@ -67,7 +67,7 @@ test "a hint, the solution and starting over are each one step to undo" {
   tab.click("Hint")
   tab.click("Fill in 0")
   show_solution(tab)
-  tab.click("Start over")
+  start_over(tab)
   expect note_at(tab, "D") == "Unknown"
   tab.click("Undo")
   expect note_at(tab, "B") == "Starts on 4"
@@ -79,6 +79,37 @@ test "a hint, the solution and starting over are each one step to undo" {
   tab.click("Redo")
   tab.reload()
   expect note_at(tab, "D") == "Starts on 0"
+}
+
+test "starting over asks first, and only erases the notes on a yes" {
+  tab = open_tab("/")
+  fill(tab, "A", 1)
+  tab.click("Start over")
+  expect tab.is_visible("Start over?")
+  tab.click("Keep them")
+  expect note_at(tab, "A") == "Starts on 1"
+  tab.reload()
+  expect note_at(tab, "A") == "Starts on 1"
+  start_over(tab)
+  expect note_at(tab, "A") == "Unknown"
+  tab.press("ctrl+z")
+  expect note_at(tab, "A") == "Starts on 1"
+}
+
+test "declining to start over leaves the hint, Undo and Redo as they were" {
+  tab = open_tab("/")
+  for key in ["1", "right", "4", "ctrl+z", "h"] { tab.press(key) }
+  before = (tab.texts(css("main")), tab.stored(:local, "couriers-red-lights"))
+  tab.click("Start over")
+  tab.press("3")
+  if each(true, false) { tab.click("Keep them") } else { tab.press("escape") }
+  expect not tab.is_visible("Start over?") and tab.count(css(".hinting")) == 1
+  expect (tab.texts(css("main")), tab.stored(:local, "couriers-red-lights")) == before
+  tab.click("Redo")
+  expect note_at(tab, "B") == "Starts on 4"
+  tab.press("ctrl+z")
+  tab.press("ctrl+z")
+  expect note_at(tab, "A") == "Unknown"
 }
 
 test "a solved puzzle leads on to the next" {
