@@ -1,5 +1,5 @@
 // The map. The scenery has a canvas of its own, under the one that changes, and each junction has
-// an unseen button on top.
+// an unseen button on top. Only the selected one is a stop for Tab.
 import browser
 import ../draw/city
 import ../draw/colors
@@ -43,6 +43,16 @@ pub view TownMap() {
     Window.scroll_into_view("streets")
   }
 
+  task keep_focus_on_selection {
+    restart on game.id, game.junction
+
+    if document.query_selector(".map :focus") is none { return }
+    await next_draw()
+
+    // On a phone the player may have scrolled on to the diagram, which mustn't jump away.
+    document.get_element_by_id("junction-{game.junction}")?.focus(prevent_scroll: true)
+  }
+
   <div class="map" role="group" aria-label="Map">
     <canvas aria-hidden="true" on.mount={@scenery.attach(element)}></canvas>
     <canvas id="streets" aria-hidden="true" on.mount={@streets.attach(element)}></canvas>
@@ -53,8 +63,10 @@ pub view TownMap() {
         aria-label="Junction {names.junction(at)}"
         aria-description={describe(game.options[at])}
         aria-pressed={at == game.junction}
+        tabindex={if at == game.junction { 0 } else { -1 }}
         style.left="{100.0 * center.x / plan.side}%"
         style.top="{100.0 * center.y / plan.side}%"
+        on.focus={if at != game.junction { game.select_junction(at) }}
         on.click={game.select_junction(at)}
       ></button>
     }
