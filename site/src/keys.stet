@@ -1,11 +1,19 @@
 // The keyboard's shortcuts.
+import browser
 import widgets/shortcuts { Command, Listener }
 import ./game
 import ./rules/note { Mark }
 import ./rules/signal { Beat, all_beats }
 import ./rules/town { Spot }
 
-pub type Deed = write(Mark) | move(east: Int, south: Int) | turn_report(Int) | hint | undo | redo
+pub type Deed =
+  | write(Mark)
+  | toggle_crossing
+  | move(east: Int, south: Int)
+  | turn_report(Int)
+  | hint
+  | undo
+  | redo
 
 const general: List<Command<Deed>> = [
   Command { id: :write(:clear), label: "Clear the junction", keys: "backspace" },
@@ -23,31 +31,59 @@ const arrows: List<Command<Deed>> = [
   Command { id: :move(0, 1), label: "Go south", keys: "down" },
 ]
 
-fn for_beat(beat: Beat) -> List<Command<Deed>> {
-  [
-    Command {
-      id: :write(:toggle_fill(beat)),
-      label: "Fill in a beat, such as {beat}",
-      keys: "{beat}",
-    },
-    Command { id: :write(:toggle_cross(beat)), label: "Cross it out", keys: "x {beat}" },
-  ]
+fn fill_in(beat: Beat) -> Command<Deed> {
+  Command {
+    id: :write(:toggle_fill(beat)),
+    label: "Fill in a beat, such as {beat}",
+    keys: "{beat}",
+  }
 }
 
-const commands = all_beats.flat_map(for_beat) + arrows + general
+fn cross_out(beat: Beat) -> Command<Deed> {
+  Command { id: :write(:toggle_cross(beat)), label: "Cross it out", keys: "{beat}" }
+}
+
+const x_key = Command<Deed> { id: :toggle_crossing, label: "Start or stop crossing out", keys: "x" }
+const commands = all_beats.map(fill_in) + [x_key] + arrows + general
+const commands_after_x = all_beats.map(cross_out) + [x_key] + arrows + general
 
 // The help lets one beat and one arrow stand for the rest.
-pub const summary = for_beat(3) + [arrows[0]] + general
+pub const summary: List<Command<Deed>> =
+  [fill_in(3), Command { ..cross_out(3), keys: "x 3" }, arrows[0]] + general
+
+// Some keyboards need one of these to type a digit.
+const modifiers: List<Text> = ["Shift", "Control", "Alt", "AltGraph", "Meta"]
 
 var listener = Listener()
 
+// Whether x is waiting for its digit.
+pub var is_crossing = false
+
+// These end the wait wherever they land. The time slider keeps its arrows from `press`, a tooltip
+// keeps an Escape, and a screen reader's click may come with no pointer.
+task end_crossing {
+  window.on_keydown(event => {
+    if event.key == "Escape" or event.key.starts_with("Arrow") { @is_crossing = false }
+  }, capture: true)
+
+  window.on_pointerdown(_ => @is_crossing = false, capture: true)
+  window.on_click(_ => @is_crossing = false, capture: true)
+}
+
 pub fn press(event: KeyEvent) {
-  deed = @listener.press(event, commands) else return
+  if modifiers.has(event.key) { return }
+  pressed = @listener.press(event, if @is_crossing { commands_after_x } else { commands })
+  if not event.repeat {
+    @is_crossing = pressed is some(:toggle_crossing) and not @is_crossing
+  }
+
+  deed = pressed else return
 
   // A second press takes a mark back, or follows a hint, so holding the key mustn't count as one.
   if event.repeat and deed is :write(_) | :hint { return }
   match deed {
     :write(mark) => game.write(mark)
+    :toggle_crossing => {}
     :move(east, south) => move(east, south)
     :turn_report(step) =>
       game.select_courier((game.courier + step).floor_mod(game.puzzle.trips.size))

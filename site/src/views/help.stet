@@ -35,7 +35,17 @@ pub view Help(on.close) {
       <strong>"If both lines wait until the same time, that’s when green begins."</strong>
       " Press the strip there, or drag it. If a trip only narrows a light down, cross out beats and try another."
     </p>
-    <details><summary>"Keyboard"</summary><shortcuts.Sheet commands={keys.summary}/></details>
+    <p>
+      "This browser keeps your notes on every puzzle, and the page says so if it runs out of room. “Start over” asks first, and erases only this puzzle’s."
+    </p>
+    <details>
+      <summary>"Keyboard"</summary>
+      <p>
+        "A digit goes to the selected junction. The map is one stop for Tab, and the arrows move about it. "
+        "After x, the keypad says “Crossing out” and waits for a digit, however long you take. Escape, a second x, any other key or a click ends the wait."
+      </p>
+      <shortcuts.Sheet commands={keys.summary}/>
+    </details>
     <footer><button class="primary" on.click={on.close()}>"Got it"</button></footer>
   </dialog.Dialog>
 }

@@ -1,6 +1,20 @@
 header { display: flex; align-items: baseline; gap: 0.6rem; margin-bottom: 0.4rem }
 header h2 { white-space: nowrap }
-header p { flex: 1; font-size: 0.8rem }
+
+/* The message lies over the prompt and takes no room, or the press that ends it would move the keys. */
+.prompt { flex: 1; position: relative; font-size: 0.8rem }
+.crossing .dim { visibility: hidden }
+.crossing [role="status"] {
+  position: absolute;
+  top: 50%;
+  translate: 0 -50%;
+  padding: 0.15rem 0.5rem;
+  border-radius: 6px;
+  background: var(--red);
+  color: var(--night);
+  font-weight: 700;
+  line-height: 1.15;
+}
 
 .beats { display: grid; grid-template-columns: repeat(6, 1fr); gap: 0.4rem }
 .beat { display: grid; gap: 2px }

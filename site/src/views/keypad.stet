@@ -1,6 +1,7 @@
 // Fills in and crosses out the beats of the selected junction.
 import icons { Icon }
 import ../game
+import ../keys
 import ../names
 import ../rules/note { Note }
 import ../rules/signal { Beat, all_beats }
@@ -11,7 +12,10 @@ pub view Keypad() {
   <section class="panel keypad" aria-label="Starting beat">
     <header>
       <h2>"Junction {names.junction(game.junction)}"</h2>
-      <p class="dim">"East–west green from…"</p>
+      <div class="prompt" class.crossing={keys.is_crossing}>
+        <p class="dim">"East–west green from…"</p>
+        <p role="status">if keys.is_crossing { "Crossing out: press a beat" }</p>
+      </div>
       <button class="ghost small" disabled={@note == Note()} on.click={game.write(:clear)}>
         "Clear"
       </button>
