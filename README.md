@@ -17,6 +17,8 @@ It's a web page written in Stet, whose pages are experimental. It has only been 
 - **Fill in each junction's starting beat,** with the keypad or by pressing or dragging its strip in
   the diagram. Pointing at a beat tries it without writing it down. Cross out beats as you rule them
   out, and the last one left is your answer.
+- **Or use the keys.** The arrows move about the map, a digit fills in a beat, and `x` and then a
+  digit crosses it out.
 - **Hint** names a trip and the beats that it rules out, and says why. If you've made a mistake, it
   points that out first.
 - When every junction is right, all the traffic runs together, and you can pause it or wind it back.
@@ -69,10 +71,10 @@ one trip at a time, so nobody has to guess.
 
 ## What's proved
 
-These are claims in site/src/rules, and one function's in draw/chart.stet. They're about calls that
-return, so they don't say that making a puzzle ever finishes, or that nothing panics. They stop at
-values: no claim covers the page's state, its words or its pixels. An *open* timing is one that the
-player's notes allow.
+These are claims in site/src/rules, one function's in draw/chart.stet, and one in app.stet. They're
+about calls that return, so they don't say that making a puzzle ever finishes, or that nothing
+panics. Apart from the one about "Start over", they stop at values: no claim covers the page's
+state, its words or its pixels. An *open* timing is one that the player's notes allow.
 
 **Signals and puzzles**
 
@@ -91,8 +93,13 @@ player's notes allow.
 - The player wins just when their notes leave one beat at each junction, and those explain every
   trip.
 - Notes that are put on the shelf are the ones that come back. That loses no notes on another
-  puzzle, unless the new ones aren't blank and their district already has notes on 100 others. That
-  only the oldest then go is tested, and so is that the page puts the newest notes there.
+  puzzle, however many there are, and leaves at most one blank puzzle in their district. That the
+  page starts from the newest shelf, and puts the newest notes there, is only tested.
+- Laying a tab's unsaved notes on the shelf loses nothing on a puzzle that it hasn't had open since
+  its last save. When the two versions of a puzzle are merged, a saved note only gives way where
+  this tab wrote over that very note, and this tab's only where another has saved since. That the
+  right versions are merged, and that the result reaches the shelf, is only tested.
+- "Start over" only goes ahead after a yes in a dialog.
 
 **Hints**
 
@@ -143,12 +150,18 @@ player's notes allow.
 - The page itself: its words and figures, chosen pixels of the map, the diagram and the traffic,
   dragging, a touch that turns into a scroll, the keys (held down too), undo, saving, two tabs at
   once, a tab that missed another's save, and a phone's layout.
+- After a spell with no room, one mark leaves the same notes as if there had always been room.
+  Unsaved notes are also compared with a model in which the last note written at a junction wins.
+- A junction that has the focus is the selected one, and a digit crosses out just when the keypad
+  says so. Both are tried on generated presses. The message is in a status region, but no real
+  screen reader has been tried.
 
 ## The code
 
 In site/src, rules/ has the puzzle with no page in it, draw/ paints the canvases, and views/ has the
-markup. The state is in game.stet and replay.stet. rules/honesty.stet defines what a hint has to
-mean, and rules/proofs/ has the longer lemmas. The proofs/ folder at the top is `stet prove`'s own.
+markup. The state is in game.stet, keys.stet and replay.stet. rules/honesty.stet defines what a hint
+has to mean, and rules/proofs/ has the longer lemmas. The proofs/ folder at the top is
+`stet prove`'s own.
 
 A district and a number must keep giving the same puzzle, since links and saved notes depend on it.
 If a fingerprint in puzzle.tests changes, mend the generator and not the test.
