@@ -14,7 +14,9 @@ pub view Keypad() {
       <h2>"Junction {names.junction(game.junction)}"</h2>
       <div class="prompt" class.crossing={keys.is_crossing}>
         <p class="dim">"East–west green from…"</p>
-        <p role="status">if keys.is_crossing { "Crossing out: press a beat" }</p>
+        <p role="status">
+          if keys.is_crossing { "Crossing out: press a beat" }
+        </p>
       </div>
       <button class="ghost small" disabled={@note == Note()} on.click={game.write(:clear)}>
         "Clear"
