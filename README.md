@@ -19,12 +19,21 @@ It's a web page written in Stet, whose pages are experimental. It has only been 
   out, and the last one left is your answer.
 - **Or use the keys.** The arrows move about the map, a digit fills in a beat, and `x` and then a
   digit crosses it out.
-- **Hint** names a trip and the beats that it rules out, and says why. If you've made a mistake, it
-  points that out first.
+- **Look for "Has more to tell".** An open report has that mark, a speech bubble, when reading it
+  alone against your notes rules out a beat that they still allow. It goes by what you've written,
+  right or wrong, and never by the solution or a beat that you're only trying.
+- **Hint** names a trip and the beats that it rules out, and says why. If the courier came on the
+  north–south street, it adds that this turns green three beats after the start. If you've made a
+  mistake, it points that out first.
 - When every junction is right, all the traffic runs together, and you can pause it or wind it back.
 
-There are four districts, of 4 to 16 lights, each with numbered puzzles. The address names the
-puzzle, so you can send it to a friend. "How to play" lists the keys.
+There are four districts, of 4 to 16 lights, each with a Normal and a Hard level of 999,999 numbered
+puzzles. Changing the level keeps the district, and the other way round, and either goes to the
+puzzle that was last open there, or else No. 1. "How to play" lists the keys.
+
+The address names the puzzle, so you can send it to a friend. A Hard one's ends in `&level=hard`, and
+no level, or any other, means Normal. An address that names no puzzle opens the last one, at its own
+level.
 
 ## Your notes, and where they go
 
@@ -33,13 +42,18 @@ These must always hold:
 - Nothing that you do on one puzzle erases your saved notes on another, however many you've played.
 - When a junction has the focus, it's the selected one.
 - A digit crosses out just when the keypad says that it will.
+- Every Hard puzzle has one solution, needs no guess, and meets the five rules for Hard below.
+- A district, level and number always give the same puzzle, and every old link and saved note opens
+  the puzzle that it did before.
+- A report says that it has more to tell just when it does.
 
 **Every puzzle's notes are kept.** If the browser runs out of room, the page says that they couldn't
 be saved, and deletes nothing to make room. Once there's room, the next mark saves this puzzle's
 notes as they show, keeps what other tabs have saved, and takes the notice away. It also saves
 what you wrote on other puzzles meanwhile. If another tab has written on the same puzzle, you get
 both tabs' notes, and the later one where they differ about a junction. Of the puzzles that you only
-looked at, just the latest in each district is remembered.
+looked at, just the latest for each district and level is remembered. Normal and Hard No. 7 are
+different puzzles, each with its own notes, and notes from before there were levels are Normal's.
 
 **"Start over" asks first.** "Keep them" or Escape changes nothing, not even a hint or Undo. "Erase
 my notes" is one step to undo.
@@ -48,7 +62,7 @@ my notes" is one step to undo.
 move about, and the next Tab leaves with the selection unchanged. While the focus is in the map it
 goes with the selection, as when a hint moves that. Only the arrows bring it there from elsewhere.
 
-**`x` waits for its digit,** however long that takes. Meanwhile the keypad says "Crossing out: press
+**`x` waits for its digit,** however long that takes. Meanwhile the keypad says "Crossing out: type
 a beat", and a screen reader is told. The next digit from 0 to 5 crosses out, or takes a
 crossing-out back, and ends the wait even if that beat is the last one left. Escape or a second `x`
 ends it and writes nothing. Any other key, a click or a touch ends it and then does what it always
@@ -68,6 +82,18 @@ The brief left some things open, which were decided like this. A courier obeys t
 street that they come in by, even to turn. Silence about a junction doesn't mean that it was green.
 No route passes a junction twice. A signal only counts as fixed when that can be deduced by reading
 one trip at a time, so nobody has to guess.
+
+A Hard puzzle keeps all of those rules, and five more:
+
+1. No report gives a light away. Read alone with blank notes, each leaves at least two beats at
+   every junction on its route.
+2. No report is spare. Without any one, reading the rest one at a time no longer fixes every light.
+3. From blank notes, it takes at least three rounds. A round reads each report against the notes as
+   they stood when the round began, and crosses out all that they rule out.
+4. At least half of its trips have some waiting.
+5. Its solution differs from Normal's for that district and number.
+
+It opens within a second.
 
 ## What's proved
 
