@@ -12,7 +12,7 @@ pub fn itinerary(trip: Trip) -> Text {
 
 pub fn reckoning(trip: Trip) -> Text {
   blocks = trip.stops.size + 1
-  waiting = trip.arrival - trip.departure - blocks
+  waiting = trip.waiting()
   lost = if waiting == 0 { "no waiting" } else { "{waiting.with_noun("beat", "beats")} of waiting" }
   "{blocks} blocks, so {lost}"
 }

@@ -141,7 +141,23 @@ pub fn narrow(trip: Trip, edit options: List<List<Beat>>) {
     if is_inside(stuck, old options) and is_spent(trip, stuck) { is_inside(stuck, options) }
   }
 
-  for stop in trip.stops {
+  // If it crosses nothing out, there was nothing to cross out.
+  claim open_beats(options) <= open_beats(old options)
+  claim if open_beats(options) == open_beats(old options) {
+    options == old options and (is_spent(trip, options) or not has_choices(options))
+  }
+
+  for index, stop in trip.stops {
+    invariant open_beats(options) <= open_beats(old options)
+    invariant if open_beats(options) == open_beats(old options) { options == old options }
+    invariant if open_beats(options) == open_beats(old options) and has_choices(options) {
+      every passed in trip.stops[..index] {
+        every start in options[passed.junction] {
+          not is_ruled_out(trip, old options, passed.junction, start)
+        }
+      }
+    }
+
     at = stop.junction
     prove every stuck: List<List<Beat>> {
       if is_inside(stuck, options) and is_spent(trip, stuck) {
@@ -168,11 +184,30 @@ pub fn settle(trips: [Trip], edit options: List<List<Beat>>) {
     if is_inside(stuck, old options) and is_stuck(trips, stuck) { is_inside(stuck, options) }
   }
 
+  // And it doesn't stop before they would.
+  claim if has_choices(options) { is_stuck(trips, options) }
+
   loop {
     before = count_open(options)
-    for trip in trips { narrow(trip, edit options) }
+    spec unread = options
+    for index, trip in trips {
+      invariant open_beats(options) <= before
+      invariant if open_beats(options) == before {
+        options == unread and (is_stuck(trips[..index], options) or not has_choices(options))
+      }
+
+      narrow(trip, edit options)
+    }
+
     if count_open(options) == before { return }
   }
 }
 
-pub fn count_open(options: [List<Beat>]) -> Int { options.sum(starts => starts.size) }
+pub fn count_open(options: [List<Beat>]) -> Int {
+  claim result == open_beats(options)
+
+  options.sum(starts => starts.size)
+}
+
+// The same count for proofs, in which it can't overflow.
+spec fn open_beats(options: [List<Beat>]) -> Int { options.sum(starts => starts.size) }

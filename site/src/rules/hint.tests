@@ -1,5 +1,6 @@
 import ./deduce { is_possible, supposing }
 import ./helpers { every_ride }
+import ./level { Level }
 import ./town { District }
 
 type Small = Int where 0 <= it < 16
@@ -7,9 +8,10 @@ type Small = Int where 0 <= it < 16
 test "from any notes, following the hints solves the puzzle" (
   district: District,
   number: u16,
+  level: Level,
   scribbles: List<(Small, Mark)>,
 ) {
-  puzzle = Puzzle(district, number)
+  puzzle = Puzzle(district, number, level: level)
   var notes = List.filled(district.junction_count(), Note())
   for (at, mark) in scribbles { notes[at % notes.size].apply(mark) }
   var hints = 0

@@ -3,7 +3,7 @@ import sha256
 import ./trip { Stop }
 
 test "every puzzle can be solved one trip at a time" (district: District, number: u32) {
-  puzzle = Puzzle(district, number)
+  puzzle = Puzzle(district, number, level: each(Level.all))
   var options = List.filled(district.junction_count(), all_beats)
   settle(puzzle.trips, edit options)
   expect options == puzzle.solution.map(start => List.filled(1, start))
@@ -11,7 +11,7 @@ test "every puzzle can be solved one trip at a time" (district: District, number
 
 // The map draws `route_of`, and the claims don't reach that.
 test "a puzzle's trips follow the streets of the map" (district: District, number: u32) {
-  for trip in Puzzle(district, number).trips {
+  for trip in Puzzle(district, number, level: each(Level.all)).trips {
     spots = district.route_of(trip)
     expect 1 <= trip.stops.size <= district.most_stops
     expect spots.size == trip.stops.size + 2 and Set.of(spots).size == spots.size
@@ -38,7 +38,7 @@ test "a number keeps its puzzle" {
 }
 
 test "of all 1,296 timings of the Old Town, one explains the trips" {
-  puzzle = Puzzle(:village, each(1..=10))
+  puzzle = Puzzle(:village, each(1..=10), level: each(Level.all))
   timings: List<List<Beat>> = List.filled_by(1296, n => [n % 6, n / 6 % 6, n / 36 % 6, n / 216])
   expect timings.filter(timing => explains(timing, puzzle.trips)) == [puzzle.solution]
 }
@@ -68,15 +68,15 @@ fn describe(puzzle: Puzzle) -> Text {
   lines.join("\n")
 }
 
-fn fingerprint(district: District) -> Text {
+fn fingerprint(district: District, level: Level) -> Text {
   numbers = List.filled_by(25, at => at + 1) + [1000, 999_999]
-  puzzles = numbers.map(number => describe(Puzzle(district, number)))
+  puzzles = numbers.map(number => describe(Puzzle(district, number, level: level)))
   codec.hex(sha256.sha256(puzzles.join("\n\n"))[..8])
 }
 
 // The fingerprints were taken from the published puzzles. If they change, mend the generator.
 test "a number keeps its routes, its complaints and its solution" {
-  expect District.all.map(fingerprint)
+  expect District.all.map(district => fingerprint(district, :normal))
     == ["521df88ac92b19e7", "ac2c40a091c363fb", "84c1dc3ad65a39eb", "18506666c6bf4a1a"]
   expect describe(Puzzle(:market, 7)) == """
     starts 4 3 3 1 3 5
@@ -86,6 +86,11 @@ test "a number keeps its routes, its complaints and its solution" {
     shop 3 at 2, 2ew 5ns 4ew 1ns, shop 1 at 7
     shop 5 at 5, 5ns!2 4ew 1ns, shop 1 at 13
     """
+}
+
+test "a Hard number keeps its routes, its complaints and its solution" {
+  expect District.all.map(district => fingerprint(district, :hard))
+    == ["4c60a35056f42f9f", "ad9c0a5554ecf610", "d5b58f36508192de", "3cfec225cb777878"]
 }
 
 test "the last junction can be filled in or whittled down, and nothing less wins" {

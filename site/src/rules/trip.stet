@@ -37,6 +37,11 @@ pub fn Trip.is_within(self, junction_count: Int) -> Bool {
   @stops.all(stop => stop.junction < junction_count)
 }
 
+pub fn Trip.passes(self, junction: Size) -> Bool { @stops.any(stop => stop.junction == junction) }
+
+// Each block takes one beat, so the rest of the trip was spent at red lights.
+pub fn Trip.waiting(self) -> Int { @arrival - @departure - (@stops.size + 1) }
+
 // When the courier gets to stop number `index`, if each junction starts on its beat in `timing`.
 // The index after the last stop is the destination. No other courier comes into it.
 pub fn Trip.time_at(self, index: Size, timing: [Beat]) -> Int {

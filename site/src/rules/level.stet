@@ -1,0 +1,4 @@
+pub table Level | label: Str {
+  normal        | "Normal"
+  hard          | "Hard"
+}
