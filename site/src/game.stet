@@ -6,6 +6,7 @@ import extra/undo { History }
 import ./rules/deduce { supposing }
 import ./rules/drafts { Drafts }
 import ./rules/hint { Hint, find }
+import ./rules/level { Level }
 import ./rules/note { Mark, Note, options_of }
 import ./rules/puzzle { Puzzle }
 import ./rules/shelf { PuzzleId, Shelf }
@@ -32,7 +33,7 @@ pub data Trial { junction: Size, beat: Beat }
 
 pub var trial: Trial? = none
 
-pub live puzzle = Puzzle(@id.district, @id.number)
+pub live puzzle = Puzzle(@id.district, @id.number, level: @id.level)
 pub live trip = @puzzle.trips[@courier]
 pub live options = options_of(@notes)
 
@@ -49,14 +50,17 @@ pub live can_undo = @history.can_undo()
 pub live can_redo = @history.can_redo()
 
 fn linked_puzzle() -> PuzzleId? {
-  PuzzleId.parse(try router.query("district"), try router.query("puzzle"))
+  PuzzleId.parse(try router.query("district"), try router.query("puzzle"), router.query("level") else "")
 }
 
 // The address always names the puzzle, so that it can be sent to a friend.
 task update_address {
   restart on @id
 
-  router.replace("?district={@id.district.name}&puzzle={@id.number}")
+  match @id.level {
+    :normal => router.replace("?district={@id.district.name}&puzzle={@id.number}")
+    :hard => router.replace("?district={@id.district.name}&puzzle={@id.number}&level=hard")
+  }
 }
 
 pub fn open(next: PuzzleId) {
@@ -71,7 +75,11 @@ pub fn open(next: PuzzleId) {
 }
 
 pub fn open_district(district: District) {
-  if district != @id.district { open(newest().latest_in(district)) }
+  if district != @id.district { open(newest().latest_in(district, @id.level)) }
+}
+
+pub fn open_level(level: Level) {
+  if level != @id.level { open(newest().latest_in(@id.district, level)) }
 }
 
 // What the browser has now. After a failed save the slot no longer follows that, so it's read here.

@@ -20,7 +20,7 @@ pub fn Drafts.put(edit self, stored: Shelf, id: PuzzleId, take notes: List<Note>
   }
 
   // As on the shelf, puzzles that were only looked at don't pile up.
-  @drafts.retain(it => it.id != id and not (it.id.district == id.district and it.notes == it.base))
+  @drafts.retain(it => it.id != id and not (it.id.is_in_series_of(id) and it.notes == it.base))
   @drafts.push(Draft { id, base: stored.notes(id), notes })
 }
 

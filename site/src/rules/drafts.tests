@@ -1,12 +1,17 @@
+import ./level { Level }
 import ./signal { Beat }
 
 type Few = Int where 1 <= it <= 2
-data Spot { is_village: Bool, number: Few, junction: Few }
+data Spot { is_village: Bool, level: Level, number: Few, junction: Few }
 type Step = mark(Spot, Beat?) | look(Spot) | mark_elsewhere(Spot) | find_room
 type Steps = List<Step> where it.size <= 31
 
 fn Spot.id(self) -> PuzzleId {
-  PuzzleId { district: if @is_village { :village } else { :market }, number: @number }
+  PuzzleId {
+    district: if @is_village { :village } else { :market },
+    number: @number,
+    level: @level,
+  }
 }
 
 fn filled(beat: Beat?) -> Note {
@@ -66,4 +71,9 @@ test "leafing through puzzles with no room piles up no drafts" {
   }
 
   expect drafts.drafts.size == 1
+
+  // A look at the other level doesn't lose the place in this one.
+  hard = PuzzleId { district: :village, number: 1, level: :hard }
+  drafts.put(Shelf(), hard, List.filled(4, Note()))
+  expect with_drafts(Shelf(), drafts).latest_in(:village, :normal).number == 300
 }

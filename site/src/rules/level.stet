@@ -1,4 +1,8 @@
+import json { Json }
+
 pub table Level | label: Str {
   normal        | "Normal"
   hard          | "Hard"
 }
+
+pub Level is Json

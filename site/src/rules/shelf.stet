@@ -1,5 +1,6 @@
 // The puzzles that the player has opened, with their notes. This is what the browser keeps.
 import json { Json }
+import ./level { Level }
 import ./note { Note }
 import ./signal { Beat }
 import ./town { District }
@@ -7,7 +8,9 @@ import ./town { District }
 pub const last_number = 999_999
 
 pub type PuzzleNumber = Int where 1 <= it <= last_number
-pub data PuzzleId { district: District, number: PuzzleNumber }
+
+// What was saved before there were levels is Normal's.
+pub data PuzzleId { district: District, number: PuzzleNumber, level: Level = :normal }
 
 pub const first_puzzle = PuzzleId { district: :market, number: 1 }
 
@@ -16,15 +19,21 @@ data Folder { id: PuzzleId, notes: List<Note> }
 // The folder that was used most recently is last.
 pub type Shelf { folders: List<Folder> = [] }
 
-pub PuzzleId is Json
+pub PuzzleId is Json { omits_defaults = true }
 Folder is Json
 pub Shelf is Json
 
-pub fn PuzzleId.parse(district: Str, number: Str) -> PuzzleId? {
+pub fn PuzzleId.parse(district: Str, number: Str, level: Str) -> PuzzleId? {
   PuzzleId {
     district: try District.from_name(district),
     number: try PuzzleNumber.of(try number.to_int()),
+    level: Level.from_name(level) else :normal,
   }
+}
+
+// Each district has a numbered series of puzzles for each level.
+pub fn PuzzleId.is_in_series_of(self, other: PuzzleId) -> Bool {
+  @district == other.district and @level == other.level
 }
 
 // The numbers go round, so there's always a next puzzle.
@@ -36,9 +45,11 @@ pub fn Shelf.new() -> Shelf { Shelf {} }
 
 pub fn Shelf.latest(self) -> PuzzleId { @folders.last()?.id else first_puzzle }
 
-pub fn Shelf.latest_in(self, district: District) -> PuzzleId {
-  @folders.last_where(folder => folder.id.district == district)?.id
-    else PuzzleId { district, number: 1 }
+pub fn Shelf.latest_in(self, district: District, level: Level) -> PuzzleId {
+  claim result.district == district and result.level == level
+
+  first = PuzzleId { district, number: 1, level }
+  @folders.last_where(folder => folder.id.is_in_series_of(first))?.id else first
 }
 
 pub spec fn Shelf.has_written(self, id: PuzzleId, notes: List<Note>) -> Bool {
@@ -74,11 +85,16 @@ pub fn Shelf.put(edit self, id: PuzzleId, take notes: List<Note>) {
 
   claim every folder in @folders { folder.id == id or (old @folders).has(folder) }
 
-  // Puzzles that were only looked at don't pile up.
-  claim @folders.count(it => it.id.district == id.district and is_blank(it.notes)) <= 1
+  // Puzzles that were only looked at don't pile up, and one in another district or level stays.
+  claim @folders.count(
+    it => it.id.district == id.district and it.id.level == id.level and is_blank(it.notes)
+  ) <= 1
+  claim every folder in old @folders {
+    if folder.id.district != id.district or folder.id.level != id.level { @folders.has(folder) }
+  }
 
   @folders.retain(
-    folder => folder.id != id and not (folder.id.district == id.district and is_blank(folder.notes))
+    folder => folder.id != id and not (folder.id.is_in_series_of(id) and is_blank(folder.notes))
   )
   @folders.push(Folder { id, notes })
 }

@@ -1,4 +1,5 @@
 const first = PuzzleId { district: :village, number: 1 }
+const first_hard = PuzzleId { ..first, level: :hard }
 
 fn blank() -> List<Note> { List.filled(4, Note()) }
 
@@ -25,9 +26,24 @@ test "every puzzle's notes are kept, in this district and in others" {
   expect shelf.notes(elsewhere) == notes and shelf.notes(first.plus(1000)) == blank()
 }
 
+test "each level has its own notes, and its own puzzle that was only looked at" {
+  var shelf = Shelf()
+  shelf.put(first, begun())
+  expect shelf.notes(first_hard) == blank() and shelf.latest_in(:village, :hard) == first_hard
+  for steps in 1..=3 {
+    shelf.put(first_hard.plus(2 * steps), blank())
+    shelf.put(first.plus(steps), blank())
+  }
+
+  expect shelf.latest_in(:village, :hard) == first_hard.plus(6)
+  expect shelf.latest_in(:village, :normal) == first.plus(3)
+  expect shelf.folders.size == 3 and shelf.notes(first) == begun()
+}
+
 expect first.plus(-1).plus(1) == first
-expect PuzzleId.parse("village", "1") == first
-expect PuzzleId.parse("village", each("0", "", "x", "1000000")) is none
+expect PuzzleId.parse("village", "1", each("", "normal", "fiendish", "Hard")) == first
+expect PuzzleId.parse("village", "1", "hard") == first_hard
+expect PuzzleId.parse("village", each("0", "", "x", "1000000"), each("", "hard")) is none
 
 // Each number is near one end of the shelf, so that the steps often meet each other.
 type Number = Int where 1 <= it <= 4 or 99 <= it <= 103
@@ -51,7 +67,7 @@ test "a long shelf keeps what a plain list does" (visits: List<Visit>) {
     kept.retain(other => other != number)
     if visit.is_written_on { kept.push(number) }
     expect shelf.folders.count(it => it.id.district == :village) <= kept.size + 1
-    expect shelf.latest_in(:village).number == number
+    expect shelf.latest_in(:village, :normal).number == number
   }
 
   for number in 1..=103 {

@@ -1,5 +1,7 @@
 import test_tabs { css, open_tab }
 import ../helpers { fill, map_color, pick }
+import ../rules/puzzle { Puzzle }
+import ../rules/town { District }
 
 with test_tabs
 
@@ -46,4 +48,14 @@ test "the browser makes the same puzzle from the last number" {
     == "7 → 24, 0 → 4, 6 → 12, 4 → 15, 5 → 11, 2 → 11, 0 → 9, 7 → 21, 7 → 16, 6 → 20, 7 → 18, 2 → 7"
   expect tab.texts(css(".complaint")).join("") == "NKLPHJIGMNKPCBFE"
   expect tab.texts(css("#report-0 .stop")) == ["N", "J", "K", "L", "P"]
+}
+
+test "the browser makes the same Hard puzzle as the rules do" {
+  district = each(District.all)
+  tab = open_tab("/?district={district.name}&puzzle=999999&level=hard")
+  trips = Puzzle(district, 999_999, level: :hard).trips
+  stops = trips.flat_map(trip => trip.stops)
+  expect tab.texts(css(".times")) == trips.map(trip => "{trip.departure} → {trip.arrival}")
+  expect tab.texts(css(".stop")) == stops.map(stop => names.junction(stop.junction))
+  expect tab.count(css(".complaint")) == stops.count(stop => stop.complaint != :nothing)
 }

@@ -3,6 +3,7 @@ header { display: flex; flex-wrap: wrap; align-items: center; gap: 0.25rem 1rem;
 h1 { display: flex; align-items: center; gap: 0.3rem; margin: 0 auto 0 0; font-size: 1.6rem }
 h1 img { width: 2rem; height: 2rem }
 
+.series { display: flex; flex-wrap: wrap; gap: 0.25rem 0.5rem }
 .segmented { background: var(--panel) }
 .segmented [aria-pressed="true"] { background: var(--line); color: var(--ink) }
 
@@ -12,6 +13,6 @@ h1 img { width: 2rem; height: 2rem }
 @media (width < 44rem) {
   header { padding-block: 0.5rem 0.2rem; column-gap: 0 }
   h1 { font-size: 1.35rem }
-  .segmented { width: 100% }
+  .series, .segmented { width: 100% }
   .segmented button { flex: 1; padding-inline: 0.3rem }
 }

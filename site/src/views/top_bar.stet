@@ -2,6 +2,7 @@
 import icons { Icon }
 import widgets/dialog
 import ../game
+import ../rules/level { Level }
 import ../rules/town { District }
 import ./help { Help }
 
@@ -10,16 +11,25 @@ pub view TopBar() {
 
   <header>
     <h1><img src="/icon.svg" alt=""/>"The Couriers’ Red Lights"</h1>
-    <div class="segmented" role="group" aria-label="District">
-      for district in District.all {
-        <button
-          aria-pressed={district == game.id.district}
-          data-tip="{district.junction_count()} lights"
-          on.click={game.open_district(district)}
-        >
-          {district.label}
-        </button>
-      }
+    <div class="series">
+      <div class="segmented" role="group" aria-label="District">
+        for district in District.all {
+          <button
+            aria-pressed={district == game.id.district}
+            data-tip="{district.junction_count()} lights"
+            on.click={game.open_district(district)}
+          >
+            {district.label}
+          </button>
+        }
+      </div>
+      <div class="segmented" role="group" aria-label="Level">
+        for level in Level.all {
+          <button aria-pressed={level == game.id.level} on.click={game.open_level(level)}>
+            {level.label}
+          </button>
+        }
+      </div>
     </div>
     <div class="cluster">
       <Tool

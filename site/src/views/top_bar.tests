@@ -1,4 +1,4 @@
-import test_tabs { css, open_tab, role }
+import test_tabs { BrowserTab, css, open_tab, role }
 import ../helpers { fill, note_at, pick, show_solution, start_over }
 
 with test_tabs
@@ -60,6 +60,96 @@ test "a district's button goes back to the puzzle that was left there, however t
   expect tab.address() == "/?district=village&puzzle=5"
   tab.click("Previous number")
   expect note_at(tab, "A") == if has_earlier_notes { "Starts on 1" } else { "Unknown" }
+}
+
+test "Normal and Hard each have their own notes, and only Normal has the opening advice" {
+  tab = open_tab("/")
+  expect tab.has_text(css("#advice"), "Rosa")
+  fill(tab, "A", 1)
+  tab.click("Hard")
+  expect tab.address() == "/?district=market&puzzle=1&level=hard"
+  expect ["A", "B", "C", "D", "E", "F"].all(junction => note_at(tab, junction) == "Unknown")
+  expect tab.is_disabled("Undo") and not tab.has_text(css("#advice"), "Rosa")
+  fill(tab, "A", 2)
+  tab.reload()
+  tab.click("Normal")
+  expect tab.address() == "/?district=market&puzzle=1" and note_at(tab, "A") == "Starts on 1"
+  tab.click("Hard")
+  expect note_at(tab, "A") == "Starts on 2"
+  start_over(tab)
+  expect note_at(tab, "A") == "Unknown"
+  tab.click("Normal")
+  expect note_at(tab, "A") == "Starts on 1"
+}
+
+fn chosen(tab: BrowserTab) -> Text {
+  tab.texts(css(".segmented [aria-pressed=true], #number")).join(", ")
+}
+
+test "a level or a district goes to the puzzle that was last open at both" {
+  tab = open_tab("/?district=midtown&puzzle=5&level=hard")
+  for (button, expected) in [
+    ("Normal", "Midtown, Normal, No. 1"),
+    ("Next number", "Midtown, Normal, No. 2"),
+    ("Hard", "Midtown, Hard, No. 5"),
+    ("Downtown", "Downtown, Hard, No. 1"),
+    ("Midtown", "Midtown, Hard, No. 5"),
+    ("Normal", "Midtown, Normal, No. 2"),
+    ("Hard", "Midtown, Hard, No. 5"),
+  ] {
+    tab.click(role(:button, button))
+    expect chosen(tab) == expected
+  }
+
+  tab.visit(each("/", "/?level=normal", "/?district=moon&puzzle=3"))
+  expect chosen(tab) == "Midtown, Hard, No. 5"
+  expect tab.address() == "/?district=midtown&puzzle=5&level=hard"
+  tab.click("Normal")
+  tab.visit("/?level=hard")
+  expect tab.address() == "/?district=midtown&puzzle=2"
+}
+
+// This is just as the page wrote it before there were levels.
+const saved_before_levels =
+  `{"folders":[{"id":{"district":"market","number":1},"notes":[{"filled":1,"crossed_out":[]}`
+    + `,{"crossed_out":[]}`.repeat(5)
+    + `]},{"id":{"district":"downtown","number":7},"notes":[{"crossed_out":[]},{"filled":3,"crossed_out":[]}`
+    + `,{"crossed_out":[]}`.repeat(14)
+    + `]}]}`
+
+test "notes from before there were levels are Normal's, and so is a link with an unknown level" {
+  tab = open_tab("/")
+  tab.store(:local, "couriers-red-lights", saved_before_levels)
+  tab.visit("/?district=downtown&puzzle=7&level=fiendish")
+  expect tab.address() == "/?district=downtown&puzzle=7" and tab.count(css(".report")) == 15
+  expect chosen(tab) == "Downtown, Normal, No. 7" and note_at(tab, "B") == "Starts on 3"
+  tab.visit("/?district=downtown&puzzle=7&level=hard")
+  expect tab.count(css(".map [aria-description=Unknown]")) == 16
+  fill(tab, "B", 5)
+  tab.visit("/?district=market&puzzle=1")
+  expect note_at(tab, "A") == "Starts on 1"
+}
+
+test "the arrows and the next puzzle keep the level, and the last Hard puzzle leads to the first" {
+  tab = open_tab("/?district=village&puzzle=999998&level=hard")
+  tab.click(role(:button, "Next number"))
+  expect chosen(tab) == "Old Town, Hard, No. 999999"
+  show_solution(tab)
+  tab.click("Next puzzle")
+  expect tab.address() == "/?district=village&puzzle=1&level=hard"
+  for label in ["Next number", "Previous number"] { tab.click(role(:button, label)) }
+  expect chosen(tab) == "Old Town, Hard, No. 1"
+}
+
+test "the levels are beside the districts, or just under them on a phone" {
+  tab = open_tab("/?district=downtown&puzzle=999999&level=hard")
+  tab.resize(each(320, 360, 768, 1280), 740)
+  districts = tab.bounding_box(role(:group, "District"))
+  levels = tab.bounding_box(role(:group, "Level"))
+  is_beside = levels.y == districts.y and 0.0 < levels.x - districts.x - districts.width < 10.0
+  is_under = levels.x == districts.x and 0.0 < levels.y - districts.y - districts.height < 10.0
+  expect is_beside or is_under
+  expect not tab.overflows_horizontally(css("html"))
 }
 
 test "a hint, the solution and starting over are each one step to undo" {
