@@ -14,14 +14,21 @@ import ./rules/signal { Beat }
 import ./rules/town { District }
 import ./rules/verdict
 
-const storage_key = "couriers-red-lights"
+// Hard has a key of its own. A tab that still runs the page from before there were levels would
+// take Hard's notes for Normal's, and save them as that.
+const normal_key = "couriers-red-lights"
+const hard_key = "couriers-red-lights-hard"
 
-live saved = storage.slot(storage_key, Shelf())
-live other_tabs = storage.watch(storage_key, on.outside_change: catch_up())
+live saved_normal = storage.slot(normal_key, Shelf())
+live saved_hard = storage.slot(hard_key, Shelf())
+live last_level = storage.slot("couriers-red-lights-level", Level.normal, shows_notice: false)
+
+// This hears of every key that starts with Normal's.
+live other_tabs = storage.watch(normal_key, on.outside_change: catch_up())
 var drafts = Drafts()
 
-pub var id = linked_puzzle() else @saved.value.latest()
-pub var notes = @saved.value.notes(@id)
+pub var id = linked_puzzle() else saved_at(@last_level.value).latest()
+pub var notes = saved_at(@id.level).notes(@id)
 var history = History<List<Note>>.new()
 
 pub var junction: Size = 0
@@ -50,7 +57,15 @@ pub live can_undo = @history.can_undo()
 pub live can_redo = @history.can_redo()
 
 fn linked_puzzle() -> PuzzleId? {
-  PuzzleId.parse(try router.query("district"), try router.query("puzzle"), router.query("level") else "")
+  PuzzleId.parse(
+    try router.query("district"),
+    try router.query("puzzle"),
+    router.query("level") else "",
+  )
+}
+
+fn saved_at(level: Level) -> Shelf {
+  if level == :hard { @saved_hard.value } else { @saved_normal.value }
 }
 
 // The address always names the puzzle, so that it can be sent to a friend.
@@ -82,15 +97,20 @@ pub fn open_level(level: Level) {
   if level != @id.level { open(newest().latest_in(@id.district, level)) }
 }
 
-// What the browser has now. After a failed save the slot no longer follows that, so it's read here.
+// What the browser has now.
 fn stored() -> Shelf {
-  if @saved.has_failed {
-    text = Storage.get(:local, storage_key) else return Shelf()
+  load(@saved_normal, normal_key).joined(load(@saved_hard, hard_key))
+}
+
+// After a failed save a slot no longer follows the browser, so its key is read here.
+fn load(slot: storage.slot<Shelf>, key: Str) -> Shelf {
+  if slot.has_failed {
+    text = Storage.get(:local, key) else return Shelf()
     return json.try_decode<Shelf>(text) else Shelf()
   }
 
-  @saved.read_again()
-  @saved.value
+  slot.read_again()
+  slot.value
 }
 
 fn newest() -> Shelf {
@@ -111,13 +131,19 @@ fn begin_from(take kept: List<Note>) {
   @history.clear()
 }
 
-// The slot's `change` won't do, since it fails for good if another tab saves after a failure.
 fn save() {
   var shelf = stored()
   @drafts.put(shelf, @id, @notes)
   @drafts.lay_on(edit shelf)
-  @saved.set(shelf)
-  if not @saved.has_failed { @drafts = Drafts() }
+  store(@saved_normal, shelf.part_for(:normal))
+  store(@saved_hard, shelf.part_for(:hard))
+  @last_level.set(@id.level)
+  if not (@saved_normal.has_failed or @saved_hard.has_failed) { @drafts = Drafts() }
+}
+
+// The slot's `change` won't do, since it fails for good if another tab saves after a failure.
+fn store(slot: storage.slot<Shelf>, shelf: Shelf) {
+  if slot.has_failed or shelf != slot.value { slot.set(shelf) }
 }
 
 pub fn select_courier(index: Size) { (@courier, @trial) = (index, none) }

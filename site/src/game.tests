@@ -53,6 +53,7 @@ const moves_that_save: List<Move> = [
   :start_over,
   :click("Next number"),
   :click("Old Town"),
+  :click("Hard"),
   :give_up,
 ]
 
@@ -87,6 +88,50 @@ test "saving recovers once there's room, though another tab has saved meanwhile"
   other.reload()
   expect note_at(tab, "A") == "Starts on 1" and note_at(tab, "B") == "Starts on 4"
   expect note_at(other, "A") == "Starts on 2"
+}
+
+test "a spell with no room at both levels has one notice, and one mark then saves both" {
+  tab = open_tab("/")
+  tab.set_storage_full(true)
+  fill(tab, "A", 1)
+  tab.click("Hard")
+  fill(tab, "A", 2)
+  expect tab.screen().split_text(notice).list().size == 2
+  tab.set_storage_full(false)
+  other = open_tab("/?district=market&puzzle=1&level=hard")
+  fill(other, "C", 5)
+  other.close()
+  fill(tab, "B", 4)
+  expect not tab.is_visible(notice)
+  tab.visit("/")
+  expect ["A", "B", "C"].map(it => note_at(tab, it) else "")
+    == ["Starts on 2", "Starts on 4", "Starts on 5"]
+  tab.click("Normal")
+  expect note_at(tab, "A") == "Starts on 1" and note_at(tab, "C") == "Unknown"
+}
+
+test "tabs share their notes on a Hard puzzle, and not with a tab on the Normal one" {
+  hard = "/?district=market&puzzle=1&level=hard"
+  (left, right, normal) = (open_tab(hard), open_tab(hard), open_tab("/"))
+  fill(left, "A", 1)
+  fill(normal, "A", 3)
+  fill(right, "B", 4)
+  expect note_at(left, "B") == "Starts on 4" and note_at(right, "A") == "Starts on 1"
+  expect note_at(normal, "A") == "Starts on 3" and note_at(normal, "B") == "Unknown"
+  expect normal.is_enabled("Undo")
+}
+
+// Such a tab only knows the one key, and writes over all of it.
+test "a tab from before there were levels can neither see Hard's notes nor erase them" {
+  tab = open_tab("/")
+  fill(tab, "A", 1)
+  before = tab.stored(:local, key) else panic("a mark is saved")
+  tab.click("Hard")
+  fill(tab, "A", 2)
+  expect tab.stored(:local, key) == before and not before.contains("level")
+  tab.store(:local, key, saved_elsewhere)
+  tab.reload()
+  expect note_at(tab, "A") == "Starts on 2" and note_at(tab, "B") == "Unknown"
 }
 
 const puzzles: List<Text> = [

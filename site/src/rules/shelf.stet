@@ -52,6 +52,23 @@ pub fn Shelf.latest_in(self, district: District, level: Level) -> PuzzleId {
   @folders.last_where(folder => folder.id.is_in_series_of(first))?.id else first
 }
 
+// The browser keeps each level's part by itself.
+pub fn Shelf.part_for(self, level: Level) -> Shelf {
+  claim every id: PuzzleId, notes: List<Note> {
+    result.has_written(id, notes) == (id.level == level and @has_written(id, notes))
+  }
+
+  Shelf { folders: @folders.filter(folder => folder.id.level == level) }
+}
+
+pub fn Shelf.joined(take self, take other: Shelf) -> Shelf {
+  claim every id: PuzzleId, notes: List<Note> {
+    result.has_written(id, notes) == (@has_written(id, notes) or other.has_written(id, notes))
+  }
+
+  Shelf { folders: @folders + other.folders }
+}
+
 pub spec fn Shelf.has_written(self, id: PuzzleId, notes: List<Note>) -> Bool {
   any folder in @folders {
     folder.id == id and folder.notes == notes and not is_blank(folder.notes)
