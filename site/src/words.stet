@@ -29,7 +29,7 @@ pub fn complaint(stop: Stop) -> Text? {
 
 pub fn verdict(outcome: Verdict, trip: Trip, courier: Str) -> Text {
   match outcome {
-    :open => "{courier}’s trip is still possible."
+    :open | :telling => "{courier}’s trip is still possible."
     :explained => "Your timings explain {courier}’s trip."
     :clash(:too_early(latest)) =>
       "Too early: {courier} would arrive by {latest}, not at {trip.arrival}."

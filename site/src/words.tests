@@ -12,7 +12,7 @@ expect say(:clash(:too_early(3))) == "Too early: Rosa would arrive by 3, not at 
 expect say(:clash(:too_late(5))) == "Too late: Rosa couldn’t arrive until 5, but did at 4."
 expect say(:clash(:complaint(0))) == "That doesn’t match Rosa’s complaint about C."
 expect say(:clash(:mismatch)) == "Rosa couldn’t ride as reported and arrive at just 4."
-expect say(:open) == "Rosa’s trip is still possible."
+expect say(each(Verdict.open, Verdict.telling)) == "Rosa’s trip is still possible."
 expect say(:explained) == "Your timings explain Rosa’s trip."
 expect reckoning(through_c) == "2 blocks, so 2 beats of waiting"
 expect reckoning(Trip { ..through_c, departure: 2 }) == "2 blocks, so no waiting"

@@ -1,7 +1,7 @@
 // How a report stands with the player's notes.
 import ./deduce {
-  could_be, could_reach, first_timing, has_choices, is_possible, later_signals_dont_matter,
-  leaves_open,
+  could_be, could_reach, first_timing, has_choices, is_possible, is_spent,
+  later_signals_dont_matter, leaves_open, rules_out,
 }
 import ./progress { by_signals, is_allowed, is_reachable, reachable_times }
 import ./signal { Beat }
@@ -11,7 +11,9 @@ part proofs/verdict
 
 // `mismatch` is for an arrival between the earliest and the latest that still can't happen.
 pub type Clash = too_early(latest: Int) | too_late(earliest: Int) | complaint(stop: Size) | mismatch
-pub type Verdict = open | explained | clash(Clash)
+
+// A report that's `telling` is still possible, and rules out a beat that the notes allow.
+pub type Verdict = open | telling | explained | clash(Clash)
 
 // Some open timing gives the courier cause for every complaint before stop number `index`.
 spec fn gets_to(trip: Trip, options: [List<Beat>], index: Size) -> Bool {
@@ -56,7 +58,8 @@ pub fn judge(trip: Trip, options: [List<Beat>]) -> Verdict {
   spec is_filled_in = every stop in trip.stops { options[stop.junction].size == 1 }
   claim if has_choices(options) {
     match result {
-      :open => has_ride and not is_filled_in
+      :open => has_ride and not is_filled_in and is_spent(trip, options)
+      :telling => has_ride and not is_filled_in and not is_spent(trip, options)
       :explained => has_ride and is_filled_in
       :clash(clash) => not has_ride and clash.is_true_of(trip, options)
     }
@@ -82,7 +85,17 @@ pub fn judge(trip: Trip, options: [List<Beat>]) -> Verdict {
     one_ride_is_left(trip, options, timing)
   }
 
-  if trip.stops.all(stop => options[stop.junction].size == 1) { :explained } else { :open }
+  if trip.stops.all(stop => options[stop.junction].size == 1) { return :explained }
+  if has_more_to_tell(trip, options) { :telling } else { :open }
+}
+
+fn has_more_to_tell(trip: Trip, options: [List<Beat>]) -> Bool {
+  require trip.is_within(options.size)
+  claim if has_choices(options) { result == not is_spent(trip, options) }
+
+  trip.stops.any(
+    stop => options[stop.junction].any(start => rules_out(trip, options, stop.junction, start))
+  )
 }
 
 fn find_clash(trip: Trip, options: [List<Beat>]) -> Clash {

@@ -8,15 +8,23 @@ fn judge_starts(starts: List<Beat>, complaint: Complaint = :nothing) -> Verdict 
 }
 
 expect judge_starts([3]) == :explained
-expect judge_starts([2, 3]) == :open
+expect judge_starts([2, 3]) == :telling
 expect judge_starts([1, 2]) == :clash(:too_early(3))
 expect judge_starts([4]) == :clash(:too_late(5))
 expect judge_starts([2, 4]) == :clash(:mismatch)
 expect judge_starts([0], complaint: :stopped) == :clash(:complaint(0))
 
+fn beats_used(trip: Trip, rides: [Ride]) -> Set<(Size, Beat)> {
+  Set.of(rides.flat_map(ride => trip.stops.map(it => (it.junction, ride.timing[it.junction]))))
+}
+
 fn modeled_verdict(trip: Trip, rides: [Ride]) -> Verdict {
   if rides.any(ride => ride.is_as_reported) {
-    return if rides.size == 1 { :explained } else { :open }
+    if rides.size == 1 { return :explained }
+
+    // A beat that some ride uses, and no ride that matches the report does, can be crossed out.
+    used = beats_used(trip, rides.filter(ride => ride.is_as_reported))
+    return if used.size < beats_used(trip, rides).size { :telling } else { :open }
   }
 
   // The complaint to blame is the one at which the last of the rides goes wrong.
@@ -35,6 +43,7 @@ test "a report's mark and its reason are those that trying every timing gives" (
   match modeled_verdict(trip, every_ride(trip, options)) {
     // Each kind has its own expect, so that the summary tells if no sample reached one.
     :open => expect judge(trip, options) == :open
+    :telling => expect judge(trip, options) == :telling
     :explained => expect judge(trip, options) == :explained
     :clash(:too_early(latest)) => expect judge(trip, options) == :clash(:too_early(latest))
     :clash(:too_late(earliest)) => expect judge(trip, options) == :clash(:too_late(earliest))

@@ -39,6 +39,7 @@ li { margin: 0 }
 
 .mark { display: flex; font-size: 1.1rem }
 .open { color: #5d6a8c }
+.telling { color: var(--amber) }
 .explained { color: var(--green) }
 .clash { color: var(--red) }
 

@@ -66,6 +66,9 @@ view Report(index: Size, trip: Trip, verdict: Verdict) {
       :open => <span class="mark open" role="img" aria-label="Open">
         <Icon name={icons.circle_dashed}/>
       </span>
+      :telling => <span class="mark telling" role="img" aria-label="Has more to tell">
+        <Icon name={icons.message_square_more}/>
+      </span>
       :explained => <span class="mark explained" role="img" aria-label="Explained">
         <Icon name={icons.circle_check}/>
       </span>

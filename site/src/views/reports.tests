@@ -1,4 +1,4 @@
-import test_tabs { css, open_tab }
+import test_tabs { BrowserTab, css, open_tab }
 import ../helpers { fill, map_color, pick }
 import ../rules/puzzle { Puzzle }
 import ../rules/town { District }
@@ -39,6 +39,52 @@ test "a report is marked as the notes explain it or contradict it" {
   fill(tab, "F", 2)
   expect tab.is_visible("Too late: Yara couldn’t arrive until 6, but did at 3.")
   expect tab.texts(css(".report:has(.clash) strong")) == ["Yara"]
+}
+
+fn mark_of(tab: BrowserTab, courier: Str) -> Text? {
+  index = try tab.texts(css(".report strong")).find(courier)
+  tab.attribute(css("#report-{index} [role=img].mark"), "aria-label")
+}
+
+fn cross_out(tab: BrowserTab, junction: Str, beats: [Int]) {
+  tab.click("Junction {junction}")
+  for beat in beats { tab.click("Cross out {beat}") }
+}
+
+test "a report has more to tell until all that it rules out is crossed out" {
+  tab = open_tab("/")
+  expect tab.count(css(".mark[aria-label='Has more to tell']")) == 6
+  fill(tab, "A", 1)
+  expect mark_of(tab, "Rosa") == "Has more to tell"
+  cross_out(tab, "D", [4, 5])
+  expect mark_of(tab, "Rosa") == "Has more to tell"
+  tab.hover("Start on 0")
+  expect tab.is_visible("Trying 0 at D. Your timings explain Rosa’s trip.")
+  expect mark_of(tab, "Rosa") == "Has more to tell"
+  cross_out(tab, "D", [3])
+  expect mark_of(tab, "Rosa") == "Open"
+  fill(tab, "D", 0)
+  expect mark_of(tab, "Rosa") == "Explained" and tab.texts(css("#tally")) == ["1 of 6 explained"]
+}
+
+test "a new note can give a report more to tell again" {
+  tab = open_tab("/")
+  cross_out(tab, "E", [1])
+  cross_out(tab, "B", [2])
+  cross_out(tab, "C", [0, 1, 2])
+  expect mark_of(tab, "Uma") == "Open"
+  fill(tab, "B", 4)
+  expect mark_of(tab, "Uma") == "Has more to tell"
+  tab.click("Undo")
+  expect mark_of(tab, "Uma") == "Open"
+}
+
+test "what a report has to tell goes by the notes, even when they're wrong" {
+  tab = open_tab("/")
+  fill(tab, "C", 0)
+  expect mark_of(tab, "Uma") == "Contradicted" and mark_of(tab, "Yara") == "Has more to tell"
+  cross_out(tab, "F", [0, 1, 2])
+  expect mark_of(tab, "Yara") == "Open"
 }
 
 // The page makes its puzzles in JavaScript, and the tests that pin them run as native code.
