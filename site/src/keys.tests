@@ -83,7 +83,7 @@ test "the keys that move and undo go on while they're held" {
 }
 
 fn says_crossing(tab: BrowserTab) -> Bool {
-  tab.texts(css(".keypad [role=status]")) == ["Crossing out: press a beat"]
+  tab.texts(css(".keypad [role=status]")) == ["Crossing out: type a beat"]
 }
 
 test "x waits for its digit through a pause and a modifier, and that digit ends the wait" {

@@ -15,7 +15,7 @@ pub view Keypad() {
       <div class="prompt" class.crossing={keys.is_crossing}>
         <p class="dim">"East–west green from…"</p>
         <p role="status">
-          if keys.is_crossing { "Crossing out: press a beat" }
+          if keys.is_crossing { "Crossing out: type a beat" }
         </p>
       </div>
       <button class="ghost small" disabled={@note == Note()} on.click={game.write(:clear)}>
