@@ -17,8 +17,12 @@ pub fn explain(hint: Hint, trips: [Trip]) -> Text {
 
 fn reason(deduction: Deduction, trip: Trip, junction: Str) -> Text {
   courier = names.courier(deduction.trip)
-  street = trip.stops[deduction.stop].street.label
-  "{courier} came to {junction} on the {street} street, and must have {ways(deduction.passages)}."
+  street = trip.stops[deduction.stop].street
+  passage = "{courier} came to {junction} on the {street.label} street, and must have {ways(deduction.passages)}."
+  match street {
+    :east_west => passage
+    :north_south => "{passage} North–south turns green three beats after the start."
+  }
 }
 
 fn ways(passages: [Passage]) -> Text {

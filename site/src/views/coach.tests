@@ -9,12 +9,19 @@ test "a hint shows the trip that rules out a timing, and can be followed" {
   tab = open_tab("/")
   tab.click("Hint")
   expect advice(tab)
-    == "Zeke came to D on the north–south street, and must have waited from 7 until 9 (beat 3). That rules out every start but 0."
+    == "Zeke came to D on the north–south street, and must have waited from 7 until 9 (beat 3). North–south turns green three beats after the start. That rules out every start but 0."
   expect tab.is_visible("Zeke’s trip") and note_at(tab, "D") == "Unknown"
   tab.click("Junction F")
   tab.click("Fill in 0")
   expect note_at(tab, "D") == "Starts on 0" and note_at(tab, "F") == "Unknown"
   expect tab.is_visible("Hint")
+}
+
+test "a hint spells out the step from north–south's green to the start" {
+  tab = open_tab("/?district=downtown&puzzle=7")
+  tab.click("Hint")
+  expect advice(tab)
+    == "Sami came to M on the north–south street, and must have waited from 10 until 11 (beat 5). North–south turns green three beats after the start. That rules out every start but 2."
 }
 
 test "a mistake is pointed out first" {
@@ -47,8 +54,7 @@ test "a hint stays while it's followed by hand, and goes when other notes change
 // Uma loses no time on her way past D and C, so north–south is green at D on beat 2.
 const with_a_green = "/?district=village&puzzle=3"
 
-const umas_green =
-  "Uma came to D on the north–south street, and must have met a green at 8 (beat 2)."
+const umas_green = "Uma came to D on the north–south street, and must have met a green at 8 (beat 2). North–south turns green three beats after the start."
 
 test "a hint that leaves several beats names the others, and crosses them out" {
   tab = open_tab(with_a_green)
