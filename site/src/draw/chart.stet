@@ -1,4 +1,5 @@
 // Where things are in the diagram, in pixels. Time runs to the right, and distance runs up.
+import ../rules/progress { Progress }
 import ../rules/signal { Beat, half_cycle }
 import ../rules/trip { Trip }
 import ./point { Point }
@@ -8,6 +9,10 @@ const right_margin = 14.0
 const top_margin = 30.0
 const bottom_margin = 48.0
 const strip_reach = 16.0
+
+// A wait's label has its middle this far above the strip, and keeps this far from the lines.
+const label_rise = 17.0
+const label_gap = 5.0
 
 pub data Chart { width: F64, height: F64, first_time: Int, last_time: Int, blocks: Int }
 
@@ -60,4 +65,18 @@ pub fn Chart.path(self, schedule: [Int]) -> List<Point> {
   }
 
   points
+}
+
+// The middle of the label for a wait at stop number `index`. Just above a strip, every line lies
+// between the earliest and the latest to leave it. So the label goes over the earliest's wait and
+// short of its climb, or else past the latest's climb if only that side has room.
+pub fn Chart.beside_wait(self, band: Progress, index: Size, width: F64, height: F64) -> Point {
+  (earliest, latest) = (band.earliest(), band.latest())
+  (reached, left) = (@at(earliest[index], index + 1), @at(earliest[index + 1] - 1, index + 1))
+  before = min((reached.x + left.x) / 2.0, left.x - label_gap - width / 2.0)
+
+  lean = @beat_width() * (label_rise + height / 2.0) / @block_height()
+  after = @at(latest[index + 1] - 1, index + 1).x + lean + label_gap + width / 2.0
+  goes_after = before - width / 2.0 < left_margin and after + width / 2.0 <= @width
+  Point(if goes_after { after } else { before }, left.y - label_rise)
 }

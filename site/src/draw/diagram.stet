@@ -11,6 +11,7 @@ import ./point { Point }
 import ./route
 
 const label_x = 15.0
+const complaint_size = 11.0
 
 pub data Subject { trip: Trip, options: List<List<Beat>>, color: Text, selected_junction: Size }
 
@@ -27,8 +28,9 @@ pub fn draw(pen: Pen, chart: Chart, subject: Subject) {
     draw_stop_label(pen, chart, index + 1, stop, stop.junction == selected_junction)
   }
 
-  for index, stop in trip.stops { draw_complaint(pen, chart, index + 1, stop) }
-  draw_rides(pen, chart, reported else allowed, if reported is none { colors.dim } else { color })
+  drawn = reported else allowed
+  for index, stop in trip.stops { draw_complaint(pen, chart, drawn, index, stop) }
+  draw_rides(pen, chart, drawn, if reported is none { colors.dim } else { color })
   draw_ends(pen, chart, trip, color, reported is not none)
 }
 
@@ -81,16 +83,10 @@ fn draw_stop_label(pen: Pen, chart: Chart, distance: Int, stop: Stop, is_selecte
   pen.text(street, center.moved(26.0, 0.0), 10.0, colors.dim)
 }
 
-fn draw_complaint(pen: Pen, chart: Chart, distance: Int, stop: Stop) {
-  // The rides keep to the left at first and then drift right, so the label takes the other side.
+fn draw_complaint(pen: Pen, chart: Chart, band: Progress, index: Size, stop: Stop) {
   label = route.complaint_label(stop.complaint) else return
-  place = if distance <= 2 {
-    chart.at(chart.last_time, distance).moved(-24.0, -17.0)
-  } else {
-    chart.at(chart.first_time, distance).moved(22.0, -17.0)
-  }
-
-  pen.tag(label, place, 11.0, colors.complaint)
+  (width, height) = pen.measure_tag(label, complaint_size)
+  pen.tag(label, chart.beside_wait(band, index, width, height), complaint_size, colors.complaint)
 }
 
 fn draw_rides(pen: Pen, chart: Chart, band: Progress, color: Str) {

@@ -79,10 +79,14 @@ pub fn Pen.text(self, words: Str, center: Point, size: F64, color: Str, weight: 
 
 // Dark words on a colored pill.
 pub fn Pen.tag(self, words: Str, center: Point, size: F64, color: Str) {
-  @set_font(size, 700)
-  (width, height) = (@context.measure_text(words).width + size, size * 1.5)
+  (width, height) = @measure_tag(words, size)
   @box(center.moved(-width / 2.0, -height / 2.0), width, height, color, radius: height / 2.0)
   @text(words, center, size, colors.night)
+}
+
+pub fn Pen.measure_tag(self, words: Str, size: F64) -> (F64, F64) {
+  @set_font(size, 700)
+  (@context.measure_text(words).width + size, size * 1.5)
 }
 
 fn Pen.set_font(self, size: F64, weight: Int) {

@@ -64,6 +64,16 @@ test "a strip has the colors of the street that the courier comes in by" {
   expect color_at(tab, "#diagram", x, y + 14.0) == colors.amber
 }
 
+// Rosa waits at A from 3 to 4, two of her three blocks up. The diagram runs from time 1 to 11.
+test "a wait's label is just over the wait" {
+  tab = open_tab("/")
+  box = tab.bounding_box(css("#diagram"))
+  (x, y) = (56.0 + (box.width - 70.0) * 0.25, 30.0 + (box.height - 78.0) / 3.0)
+  expect color_at(tab, "#diagram", x, y) == colors.courier(0)
+  expect color_at(tab, "#diagram", x, y - 23.5) == colors.complaint
+  expect color_at(tab, "#diagram", box.width - 38.0, y - 23.5) != colors.complaint
+}
+
 fn point(tab: BrowserTab, time: F64, distance: F64) {
   (x, y) = place(tab, time, distance)
   tab.point_at(css("#diagram"), x, y)
