@@ -13,6 +13,10 @@ import ./route
 const label_x = 15.0
 const complaint_size = 11.0
 
+// With fewer pixels to a beat than this, a row of numbers would run together, so it skips odd times.
+const room_for_time = 19.0
+const room_for_beat = 16.0
+
 pub data Subject { trip: Trip, options: List<List<Beat>>, color: Text, selected_junction: Size }
 
 pub fn draw(pen: Pen, chart: Chart, subject: Subject) {
@@ -38,13 +42,16 @@ fn draw_grid(pen: Pen, chart: Chart) {
   foot = chart.at(chart.first_time, 0).y
   pen.text("time", Point(label_x + 4.0, foot + 20.0), 11.0, colors.ink, weight: 400)
   pen.text("beat", Point(label_x + 4.0, foot + 38.0), 11.0, colors.amber, weight: 400)
-  is_crowded = chart.beat_width() < 19.0
   for time in chart.first_time..=chart.last_time {
     (bottom, top) = (chart.at(time, 0), chart.at(time, chart.blocks))
     pen.line([bottom, top], if beat_at(time) == 0 { "#46527a" } else { colors.raised })
-    pen.text("{beat_at(time)}", bottom.moved(0.0, 38.0), 12.0, colors.amber)
-    if is_crowded and time % 2 == 1 { continue }
-    pen.text("{time}", bottom.moved(0.0, 20.0), 12.0, colors.ink, weight: 400)
+    if time % 2 == 0 or chart.beat_width() >= room_for_beat {
+      pen.text("{beat_at(time)}", bottom.moved(0.0, 38.0), 12.0, colors.amber)
+    }
+
+    if time % 2 == 0 or chart.beat_width() >= room_for_time {
+      pen.text("{time}", bottom.moved(0.0, 20.0), 12.0, colors.ink, weight: 400)
+    }
   }
 }
 

@@ -205,3 +205,20 @@ test "a trip past five lights has its times worked out, drawn and judged" {
   fill(tab, "P", 2)
   expect tab.texts(css(".verdict")) == ["Your timings explain Rosa’s trip."]
 }
+
+// Whether anything is written in the row of beats at `time`. Rosa's diagram runs from 8 to 30.
+fn shows_beat(tab: BrowserTab, time: F64) -> Bool {
+  box = tab.bounding_box(css("#diagram"))
+  x = 56.0 + (box.width - 70.0) * (time - 8.0) / 22.0
+  any down in -4..=4 {
+    color_at(tab, "#diagram", x, box.height - 10.0 + F64(down)) != "#000000"
+  }
+}
+
+test "on a phone, a long trip's row of beats has just those under the even times" {
+  tab = open_tab("/?district=downtown&puzzle=7")
+  tab.resize(1366, 768)
+  expect [14.0, 15.0, 16.0].map(time => shows_beat(tab, time)) == [true, true, true]
+  tab.resize(390, 800)
+  expect [14.0, 15.0, 16.0].map(time => shows_beat(tab, time)) == [true, false, true]
+}
