@@ -1,3 +1,4 @@
+import icons { Icon }
 import widgets/dialog
 import widgets/shortcuts
 import ../keys
@@ -34,6 +35,18 @@ pub view Help(on.close) {
       "A slope is riding, and a level line is waiting. "
       <strong>"If both lines wait until the same time, that’s when green begins."</strong>
       " Press the strip there, or drag it. If a trip only narrows a light down, cross out beats and try another."
+    </p>
+    <p>
+      "A report marked "
+      <strong><Icon name={icons.message_square_more}/>" Has more to tell"</strong>
+      " rules out a beat that your notes still allow, so it’s one to read next. One that’s just “Open”, with a dashed circle, has nothing to add until your notes change. "
+      "The mark goes by what you’ve written, right or wrong."
+    </p>
+    <p>
+      "Every district has Normal and "
+      <strong>"Hard"</strong>
+      " puzzles, each with its own notes. On Hard, no report gives a light away by itself, and none is spare. "
+      "You’ll have to cross out beats and come back to reports, but still never guess."
     </p>
     <p>
       "This browser keeps your notes on every puzzle, and the page says so if it runs out of room. “Start over” asks first, and erases only this puzzle’s."

@@ -152,6 +152,13 @@ test "the levels are beside the districts, or just under them on a phone" {
   expect not tab.overflows_horizontally(css("html"))
 }
 
+test "the help explains Hard, and shows the mark of a report that has more to tell" {
+  tab = open_tab("/")
+  tab.click("How to play")
+  expect tab.has_text(css(".help"), "On Hard, no report gives a light away")
+  expect tab.has_text(css(".help strong:has(svg)"), "Has more to tell")
+}
+
 test "a hint, the solution and starting over are each one step to undo" {
   tab = open_tab("/")
   tab.click("Hint")
