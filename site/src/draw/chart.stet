@@ -14,6 +14,9 @@ const strip_reach = 16.0
 const label_rise = 17.0
 const label_gap = 5.0
 
+// The junctions' letters reach this far across the left margin.
+const letters_end = 28.0
+
 pub data Chart { width: F64, height: F64, first_time: Int, last_time: Int, blocks: Int }
 
 // There's room for the slowest ride that any timing gives, so the scale stays still during play.
@@ -69,14 +72,13 @@ pub fn Chart.path(self, schedule: [Int]) -> List<Point> {
 
 // The middle of the label for a wait at stop number `index`. Just above a strip, every line lies
 // between the earliest and the latest to leave it. So the label goes over the earliest's wait and
-// short of its climb, or else past the latest's climb if only that side has room.
+// short of its climb, or past the latest's climb if the letters leave no room for that.
 pub fn Chart.beside_wait(self, band: Progress, index: Size, width: F64, height: F64) -> Point {
   (earliest, latest) = (band.earliest(), band.latest())
   (reached, left) = (@at(earliest[index], index + 1), @at(earliest[index + 1] - 1, index + 1))
   before = min((reached.x + left.x) / 2.0, left.x - label_gap - width / 2.0)
+  if before - width / 2.0 >= letters_end { return Point(before, left.y - label_rise) }
 
   lean = @beat_width() * (label_rise + height / 2.0) / @block_height()
-  after = @at(latest[index + 1] - 1, index + 1).x + lean + label_gap + width / 2.0
-  goes_after = before - width / 2.0 < left_margin and after + width / 2.0 <= @width
-  Point(if goes_after { after } else { before }, left.y - label_rise)
+  @at(latest[index + 1] - 1, index + 1).moved(lean + label_gap + width / 2.0, -label_rise)
 }
