@@ -13,7 +13,8 @@ import ./route
 const label_x = 15.0
 const complaint_size = 11.0
 
-// With fewer pixels to a beat than this, a row of numbers would run together, so it skips odd times.
+// With fewer pixels to a beat than this, a row of numbers would run together, so it skips odd
+// times.
 const room_for_time = 19.0
 const room_for_beat = 16.0
 

@@ -32,15 +32,7 @@ pub fn Drafts.lay_on(self, edit shelf: Shelf) {
     }
   }
 
-  for draft in @drafts {
-    invariant every id: PuzzleId, notes: List<Note> {
-      if (old shelf).has_written(id, notes) and @drafts.all(it => it.id != id) {
-        shelf.has_written(id, notes)
-      }
-    }
-
-    shelf.put(draft.id, draft.merged(shelf.notes(draft.id)))
-  }
+  for draft in @drafts { shelf.put(draft.id, draft.merged(shelf.notes(draft.id))) }
 }
 
 // Where both this tab and another have changed a junction, the other's note is the later one.

@@ -181,8 +181,10 @@ fn random_trip(district: District, solution: [Beat], edit rng: Rng) -> Trip {
   silent = Trip { departure: rng.below(departure_span), arrival: 0, stops, origin, destination }
   var trip = Trip { ..silent, arrival: silent.time_at(stops.size, solution) }
   for index in 0..stops.size {
-    // Only the complaints change, and each is true of the silent ride.
+    // Only the complaints change.
     invariant is_same_ride(trip, silent) and trip.arrival == silent.time_at(stops.size, solution)
+
+    // Each is true of the silent ride.
     invariant every at in 0..index {
       trip.stops[at].complaint.allows(silent.wait_at(at, solution))
     }

@@ -30,13 +30,6 @@ proof fn right_notes_are_the_evidence(
     is_ruled_out(trip, sound, junction, beat)
       == is_evident_from(trip, puzzle.solution, options, junction, beat)
   }
-
-  prove every timing: List<Beat> {
-    tries(timing, sound, junction, beat)
-      == (timing.size == options.size
-        and timing[junction] == beat
-        and keeps_right_notes(timing, puzzle.solution, options))
-  }
 }
 
 // If none did, the solution with that one beat changed would be a second solution.
