@@ -111,6 +111,8 @@ state, its words or its pixels. An *open* timing is one that the player's notes 
   another beat, in whatever order the trips were read.
 - A puzzle's trips go from shop to shop a block at a time, name the street that leads into each
   junction, and pass no junction twice. Where the shops and junctions stand is only tested.
+- All of that holds at both levels, and a Hard puzzle meets the five rules for Hard. That it opens
+  within a second was only measured.
 
 **Notes and the win**
 
@@ -119,8 +121,10 @@ state, its words or its pixels. An *open* timing is one that the player's notes 
 - The player wins just when their notes leave one beat at each junction, and those explain every
   trip.
 - Notes that are put on the shelf are the ones that come back. That loses no notes on another
-  puzzle, however many there are, and leaves at most one blank puzzle in their district. That the
-  page starts from the newest shelf, and puts the newest notes there, is only tested.
+  puzzle, however many there are, and leaves at most one blank puzzle for their district and level.
+  Nothing of another district or level goes. Splitting the shelf by level to save it, and joining
+  it again, loses no notes. That the page starts from the newest shelf, and puts the newest notes
+  there, is only tested.
 - Laying a tab's unsaved notes on the shelf loses nothing on a puzzle that it hasn't had open since
   its last save. When the two versions of a puzzle are merged, a saved note only gives way where
   this tab wrote over that very note, and this tab's only where another has saved since. That the
@@ -144,7 +148,9 @@ state, its words or its pixels. An *open* timing is one that the player's notes 
 **Reports and the diagram**
 
 - A report is contradicted just when no open timing explains it. Otherwise it's explained if its
-  route is filled in, and open if it isn't.
+  route is filled in. If it isn't, it has more to tell just when it rules out an open beat on its
+  route, and else it's open. That the list is given the written notes, and not a beat that's being
+  tried, is only tested.
 - The reason for a contradiction is true. "Too early" and "too late" give the latest or the earliest
   arrival that the notes allow. A complaint that's blamed is the first that can't be squared with
   the notes and the complaints before it. The remaining reason is only given when none of those
@@ -157,15 +163,18 @@ state, its words or its pixels. An *open* timing is one that the player's notes 
 ## What's checked as it runs
 
 - A trip that passes a junction twice can't be built.
-- If any saved note is damaged, or crosses out all six beats, the page starts with an empty shelf.
-  The browser keeps the old text under another key.
+- If any saved note is damaged, or crosses out all six beats, the page starts with no notes at that
+  level. The browser keeps the old text under another key.
 - The page has to pass the rules one note for each junction, and a trip of that district.
 
 ## What's only tested
 
 - Puzzles get made, and a number keeps its puzzle. Fingerprints pin the routes, times, complaints
-  and solutions of 27 puzzles in each district, and one puzzle is read back in the browser too.
-  One run outside the tests made all 999,999 of each district, and none had more than 27 trips.
+  and solutions of 27 puzzles in each district at each level, and five are read back in the browser.
+  Runs outside the tests made all 999,999 of each, and none had more than 27 trips.
+- Hard Nos. 1 to 100 and 999,999 of each district are checked against the five rules by a separate
+  model. On each, the first hint fills nothing in, and the hints solve it.
+- Old links and notes open the Normal puzzle, and each level and district remembers its place.
 - The definition of "explains" that the proofs use is right. It's compared with a separate model
   that tries every open timing of a trip past one to five lights, as are what a trip rules out, the
   diagram's times, and a report's mark and reason.
@@ -176,6 +185,8 @@ state, its words or its pixels. An *open* timing is one that the player's notes 
 - The page itself: its words and figures, chosen pixels of the map, the diagram and the traffic,
   dragging, a touch that turns into a scroll, the keys (held down too), undo, saving, two tabs at
   once, a tab that missed another's save, and a phone's layout.
+- A wait's label is beside its junction's lines and clear of them, on generated trips and notes at
+  four sizes. Where the row of beats would run together, it has just those under the even times.
 - After a spell with no room, one mark leaves the same notes as if there had always been room.
   Unsaved notes are also compared with a model in which the last note written at a junction wins.
 - A junction that has the focus is the selected one, and a digit crosses out just when the keypad
@@ -186,14 +197,20 @@ state, its words or its pixels. An *open* timing is one that the player's notes 
 
 In site/src, rules/ has the puzzle with no page in it, draw/ paints the canvases, and views/ has the
 markup. The state is in game.stet, keys.stet and replay.stet. rules/honesty.stet defines what a hint
-has to mean, and rules/proofs/ has the longer lemmas. The proofs/ folder at the top is
-`stet prove`'s own.
+has to mean, rules/hard.stet what makes a puzzle Hard, and rules/proofs/ has the longer lemmas. The
+proofs/ folder at the top is `stet prove`'s own.
 
-A district and a number must keep giving the same puzzle, since links and saved notes depend on it.
+A Hard puzzle is made like a Normal one, from trips that give no light away. Then the spare trips
+are dropped, and if what's left breaks a rule, it starts again from a new solution.
+
+Normal's notes are saved as they were before there were levels. Hard's have a key of their own, so
+that a tab still running the older page can't mix them up, and a third key has the last level.
+
+A district, a level and a number must keep giving the same puzzle, since links and saved notes depend on it.
 If a fingerprint in puzzle.tests changes, mend the generator and not the test.
 
 The page uses Stet's look, icons, dialog, tooltips, shortcuts and undo. It leaves two parts that
 might have fitted. The reports are a short list of buttons with nothing to sort or filter, which
-becomes a sideways strip on a phone, so they aren't an extra/data_table. The districts use the
-look's segmented buttons and not widgets/tabs, whose arrow keys would change the puzzle when they
-should move round the map.
+becomes a sideways strip on a phone, so they aren't an extra/data_table. The districts and levels
+use the look's segmented buttons and not widgets/tabs, whose arrow keys would change the puzzle when
+they should move round the map.
