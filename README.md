@@ -112,7 +112,7 @@ state, its words or its pixels. An *open* timing is one that the player's notes 
 - A puzzle's trips go from shop to shop a block at a time, name the street that leads into each
   junction, and pass no junction twice. Where the shops and junctions stand is only tested.
 - All of that holds at both levels, and a Hard puzzle meets the five rules for Hard. That it opens
-  within a second was only measured.
+  within a second was only measured: the slowest that were found load in 0.3 s in Chromium.
 
 **Notes and the win**
 
