@@ -22,6 +22,7 @@ It's a web page written in Stet, whose pages are experimental. It has only been 
 - **Look for "Has more to tell".** An open report has that mark, a speech bubble, when reading it
   alone against your notes rules out a beat that they still allow. It goes by what you've written,
   right or wrong, and never by the solution or a beat that you're only trying.
+- **Set a report aside** when you've finished with it, by the button in its trip's panel or by `s`.
 - **Hint** names a trip and the beats that it rules out, and says why. If the courier came on the
   north–south street, it adds that this turns green three beats after the start. If you've made a
   mistake, it points that out first.
@@ -46,6 +47,9 @@ These must always hold:
 - A district, level and number always give the same puzzle, and every old link and saved note opens
   the puzzle that it did before.
 - A report says that it has more to tell just when it does.
+- Setting a report aside, or bringing it back, never changes your notes, the hint that you get, or
+  whether the puzzle is solved.
+- Every report can be picked and brought back, by mouse, touch or keyboard.
 
 **Every puzzle's notes are kept.** If the browser runs out of room, the page says that they couldn't
 be saved, and deletes nothing to make room. Once there's room, the next mark saves this puzzle's
@@ -68,6 +72,17 @@ crossing-out back, and ends the wait even if that beat is the last one left. Esc
 ends it and writes nothing. Any other key, a click or a touch ends it and then does what it always
 does, so a click on one of the keypad's beats still fills it in. Shift, Ctrl, Alt or Meta alone
 doesn't end it, and a held `x` is one press.
+
+**A report that's set aside** keeps its place in the list, and shrinks to the courier's name, dimmed,
+in half the room or less. A screen reader is told. Any report can be set aside, at either level and
+once the puzzle is solved. It stays selected, and picking it later shows its route and diagram but
+doesn't bring it back, nor does a hint that names it. "Bring back" or `s` does, and a held `s` is one
+press. `n` and `p` skip it, and leave the selection alone if there's no other report to go to. Tab
+still stops at it, the tally still counts it, and its courier still rides in the traffic.
+
+**Setting aside isn't a note.** Undo and Redo pass it by, a hint that's showing stays, and nothing is
+saved or shared with another tab. All the reports come back when you reload, open another puzzle or
+erase your notes with "Start over", and undoing that only brings back the notes.
 
 ## The rules
 
