@@ -35,6 +35,9 @@ pub var junction: Size = 0
 pub var courier: Size = 0
 pub var hint: Hint? = none
 
+// The reports that are set aside. That isn't a note, so it's neither saved nor undone.
+pub var aside = Set<Size>()
+
 // A beat that the player is trying, and hasn't written down.
 pub data Trial { junction: Size, beat: Beat }
 
@@ -42,6 +45,7 @@ pub var trial: Trial? = none
 
 pub live puzzle = Puzzle(@id.district, @id.number, level: @id.level)
 pub live trip = @puzzle.trips[@courier]
+pub live is_trip_aside = @aside.has(@courier)
 pub live options = options_of(@notes)
 
 pub live tried_options = if @trial is some(tried) {
@@ -85,6 +89,7 @@ pub fn open(next: PuzzleId) {
   // The puzzle that's being left isn't on the shelf yet, if it came by a link.
   save()
   (@id, @junction, @courier) = (next, 0, 0)
+  @aside.clear()
   begin_from(newest().notes(next))
   save()
 }
@@ -150,6 +155,10 @@ pub fn select_courier(index: Size) { (@courier, @trial) = (index, none) }
 
 pub fn select_junction(index: Size) { (@junction, @trial) = (index, none) }
 
+pub fn toggle_aside() {
+  if @is_trip_aside { @aside.swap_remove(@courier) } else { @aside.add(@courier) }
+}
+
 pub fn try_out(at: Size, beat: Beat) { @trial = Trial { junction: at, beat } }
 
 pub fn end_trial() { @trial = none }
@@ -178,6 +187,7 @@ pub fn show_solution() {
 pub fn start_over() {
   catch_up()
   @history.change(edit @notes, it => it.fill(Note()))
+  @aside.clear()
   notes_changed()
 }
 

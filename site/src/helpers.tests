@@ -11,6 +11,13 @@ pub fn fill(tab: BrowserTab, junction: Str, beat: Int) {
 
 pub fn pick(tab: BrowserTab, courier: Str) { tab.click(css(".report strong", text: courier)) }
 
+pub fn set_aside(tab: BrowserTab, courier: Str) {
+  pick(tab, courier)
+  tab.click("Set aside")
+}
+
+pub fn names_aside(tab: BrowserTab) -> List<Text> { tab.texts(css(".report.aside")) }
+
 pub fn show_solution(tab: BrowserTab) {
   tab.click("Show the solution")
   tab.click("Show it")

@@ -11,6 +11,7 @@ pub type Deed =
   | toggle_crossing
   | move(east: Int, south: Int)
   | turn_report(Int)
+  | toggle_aside
   | hint
   | undo
   | redo
@@ -19,6 +20,7 @@ const general: List<Command<Deed>> = [
   Command { id: :write(:clear), label: "Clear the junction", keys: "backspace" },
   Command { id: :turn_report(1), label: "Next report", keys: "n" },
   Command { id: :turn_report(-1), label: "Previous report", keys: "p" },
+  Command { id: :toggle_aside, label: "Set the report aside, or bring it back", keys: "s" },
   Command { id: :hint, label: "Get a hint, or follow it", keys: "h" },
   Command { id: :undo, label: "Undo", keys: "mod+z" },
   Command { id: :redo, label: "Redo", keys: "mod+shift+z" },
@@ -79,14 +81,15 @@ pub fn press(event: KeyEvent) {
 
   deed = pressed else return
 
-  // A second press takes a mark back, or follows a hint, so holding the key mustn't count as one.
-  if event.repeat and deed is :write(_) | :hint { return }
+  // A second press undoes the first, or follows a hint, so holding the key mustn't count as one.
+  if event.repeat and deed is :write(_) | :toggle_aside | :hint { return }
   match deed {
     :write(mark) => game.write(mark)
     :toggle_crossing => {}
     :move(east, south) => move(east, south)
     :turn_report(step) =>
       game.select_courier((game.courier + step).floor_mod(game.puzzle.trips.size))
+    :toggle_aside => game.toggle_aside()
     :hint => game.advance_hint()
     :undo => game.step_back()
     :redo => game.step_forward()

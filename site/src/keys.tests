@@ -1,5 +1,5 @@
 import test_tabs { BrowserTab, css, open_tab, role, wait }
-import ./helpers { note_at, show_solution }
+import ./helpers { fill, names_aside, note_at, pick, show_solution }
 
 with test_tabs
 
@@ -80,6 +80,30 @@ test "the keys that move and undo go on while they're held" {
   hold(tab, "z", 1)
   tab.key_up("ctrl")
   expect note_at(tab, "A") == "Unknown" and note_at(tab, "C") == "Unknown"
+}
+
+test "a held s is one press" {
+  tab = open_tab("/")
+  repeats = each(1, 2)
+  hold(tab, "s", repeats)
+  expect names_aside(tab) == ["Rosa"]
+  hold(tab, "s", repeats)
+  expect names_aside(tab).is_empty()
+}
+
+test "s leaves a hint showing, and ends the wait after x" {
+  tab = open_tab("/")
+  fill(tab, "A", 1)
+  fill(tab, "D", 0)
+  tab.click("Hint")
+  advice = tab.texts(css(".hinting #advice"))
+  pick(tab, "Rosa")
+  tab.press("s")
+  expect names_aside(tab) == ["Rosa"]
+  expect advice.size == 1 and tab.texts(css(".hinting #advice")) == advice
+  tab.click("Junction F")
+  for key in ["x", "s", "4"] { tab.press(key) }
+  expect names_aside(tab).is_empty() and note_at(tab, "F") == "Starts on 4"
 }
 
 fn says_crossing(tab: BrowserTab) -> Bool {
@@ -185,7 +209,7 @@ test "the message fits, and moves none of the keys" {
   expect not before.any(it => it.overlaps(message))
 }
 
-const keys_to_try: List<Text> = ["x", "3", "7", "escape", "shift", "n", "tab", "q", "ctrl+3"]
+const keys_to_try: List<Text> = ["x", "3", "7", "escape", "shift", "n", "s", "tab", "q", "ctrl+3"]
 
 type KeyIndex = Int where 0 <= it < keys_to_try.size
 type Presses = List<KeyIndex> where it.size <= 6

@@ -31,6 +31,9 @@ li { margin: 0 }
 .report[aria-pressed="true"] { background: var(--raised); border-color: var(--courier) }
 .report strong { color: var(--courier) }
 
+.report.aside { display: block; padding-block: 0.15rem; font-size: 0.8rem }
+.aside strong { color: var(--dim); font-weight: 400 }
+
 .times { grid-column: span 2; text-align: end; white-space: nowrap; font-variant-numeric: tabular-nums }
 .route { grid-column: span 2; display: flex; align-items: center; gap: 3px; font-size: 0.85rem }
 .stop { width: 1.3rem; border-radius: 5px; background: var(--night); text-align: center; font-weight: 700 }
@@ -46,4 +49,7 @@ li { margin: 0 }
 @media (width < 66rem) {
   .reports { contain: inline-size }
   ul { grid-auto-flow: column; grid-auto-columns: max-content }
+
+  /* In the strip it's the width that shrinks, and it keeps a whole report's height for a finger. */
+  .report.aside { min-height: 3.69rem; min-width: 2.5rem; padding-inline: 0.3rem; text-align: center }
 }

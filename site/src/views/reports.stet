@@ -11,7 +11,7 @@ pub view Reports() {
   live explained = game.verdicts.count(verdict => verdict == :explained)
 
   task follow_selection {
-    restart on game.id, game.courier
+    restart on game.id, game.courier, game.aside
 
     await next_draw()
     scroll_to_report(game.courier)
@@ -27,10 +27,14 @@ pub view Reports() {
         <li><Report index={index} trip={trip} verdict={game.verdicts[index]}/></li>
       }
     </ul>
+    <p class="sr-only" role="status">
+      if game.is_trip_aside { "{names.courier(game.courier)}’s report is set aside." }
+    </p>
   </section>
 }
 
-// A key or a hint may select a report that's out of sight. Only the list scrolls, and not the page.
+// A key or a hint may select a report that's out of sight, and bringing reports back may push it
+// there. Only the list scrolls, and not the page.
 fn scroll_to_report(index: Size) {
   list = document.element("ul#reports")
   report = document.get_element_by_id("report-{index}") else return
@@ -40,41 +44,49 @@ fn scroll_to_report(index: Size) {
 }
 
 view Report(index: Size, trip: Trip, verdict: Verdict) {
+  live is_aside = game.aside.has(index)
+
   <button
     class="plain report"
+    class.aside={@is_aside}
     id="report-{index}"
+    aria-label={if @is_aside { "{names.courier(index)}, set aside" } else { none }}
     aria-pressed={index == game.courier}
     style.--courier={colors.courier(index)}
     on.click={game.select_courier(index)}
   >
     <strong>{names.courier(index)}</strong>
-    <span class="times">"{trip.departure} → {trip.arrival}"</span>
-    <span class="route">
-      <span>{names.shops[trip.origin].sign}</span>
-      for stop in trip.stops key stop.junction {
-        <span
-          class="stop"
-          class.here={stop.junction == game.junction}
-          class.complaint={stop.complaint != :nothing}
-        >
-          {names.junction(stop.junction)}
-        </span>
-      }
-      <span>{names.shops[trip.destination].sign}</span>
-    </span>
-    match verdict {
-      :open => <span class="mark open" role="img" aria-label="Open">
-        <Icon name={icons.circle_dashed}/>
-      </span>
-      :telling => <span class="mark telling" role="img" aria-label="Has more to tell">
-        <Icon name={icons.message_square_more}/>
-      </span>
-      :explained => <span class="mark explained" role="img" aria-label="Explained">
-        <Icon name={icons.circle_check}/>
-      </span>
-      :clash(_) => <span class="mark clash" role="img" aria-label="Contradicted">
-        <Icon name={icons.octagon_x}/>
+    if not @is_aside { <Details trip={trip} verdict={verdict}/> }
+  </button>
+}
+
+view Details(trip: Trip, verdict: Verdict) {
+  <span class="times">"{trip.departure} → {trip.arrival}"</span>
+  <span class="route">
+    <span>{names.shops[trip.origin].sign}</span>
+    for stop in trip.stops key stop.junction {
+      <span
+        class="stop"
+        class.here={stop.junction == game.junction}
+        class.complaint={stop.complaint != :nothing}
+      >
+        {names.junction(stop.junction)}
       </span>
     }
-  </button>
+    <span>{names.shops[trip.destination].sign}</span>
+  </span>
+  match verdict {
+    :open => <span class="mark open" role="img" aria-label="Open">
+      <Icon name={icons.circle_dashed}/>
+    </span>
+    :telling => <span class="mark telling" role="img" aria-label="Has more to tell">
+      <Icon name={icons.message_square_more}/>
+    </span>
+    :explained => <span class="mark explained" role="img" aria-label="Explained">
+      <Icon name={icons.circle_check}/>
+    </span>
+    :clash(_) => <span class="mark clash" role="img" aria-label="Contradicted">
+      <Icon name={icons.octagon_x}/>
+    </span>
+  }
 }

@@ -1,5 +1,5 @@
-import test_tabs { BrowserTab, css, open_tab }
-import ../helpers { fill, map_color, pick }
+import test_tabs { BoundingBox, BrowserTab, css, open_blank_tab, open_tab, wait }
+import ../helpers { fill, map_color, names_aside, pick, show_solution, start_over }
 import ../rules/puzzle { Puzzle }
 import ../rules/town { District }
 
@@ -85,6 +85,91 @@ test "what a report has to tell goes by the notes, even when they're wrong" {
   expect mark_of(tab, "Uma") == "Contradicted" and mark_of(tab, "Yara") == "Has more to tell"
   cross_out(tab, "F", [0, 1, 2])
   expect mark_of(tab, "Yara") == "Open"
+}
+
+fn set_all_aside(tab: BrowserTab) {
+  for index in 0..tab.count(css(".report")) {
+    tab.click(css("#report-{index}"))
+    tab.press("s")
+  }
+}
+
+// How many of these reports show in full, without scrolling the list.
+fn count_in_view(tab: BrowserTab, selector: Str) -> Int {
+  list = tab.bounding_box(css("#reports"))
+  tab.bounding_boxes(css(selector)).count(box => is_inside(box, list))
+}
+
+// The list scrolls by whole pixels.
+fn is_inside(box: BoundingBox, frame: BoundingBox) -> Bool {
+  frame.x - 1.0 < box.x
+    and box.x + box.width < frame.x + frame.width + 1.0
+    and frame.y - 1.0 < box.y
+    and box.y + box.height < frame.y + frame.height + 1.0
+}
+
+test "with all fifteen reports aside, the names are in view and every courier still rides" {
+  set_time_limit(2m)
+  tab = open_tab("/?district=downtown&puzzle=7")
+  tab.resize(1280, 800)
+  tab.set_frame_rate(4)
+  show_solution(tab)
+  set_all_aside(tab)
+  expect count_in_view(tab, ".aside") == 15 and tab.is_visible("15 of 15 explained")
+  wait(20s)
+  expect tab.texts(css("#clock")) == ["Time 25 · 15 of 15 delivered"]
+  tab.resize(390, 800)
+  expect count_in_view(tab, ".aside") >= 4 and not tab.overflows_horizontally(css("html"))
+}
+
+// Only the Old Town has routes past just one light, which make the narrowest reports.
+test "a report that's set aside takes half the room or less, in the list and in the strip" {
+  set_time_limit(2m)
+  tab = open_tab(each("/?district=village&puzzle=1", "/?district=downtown&puzzle=7&level=hard"))
+  is_strip = each(false, true)
+  tab.resize(if is_strip { 390 } else { 1280 }, 800)
+  whole = tab.bounding_boxes(css(".report"))
+  set_all_aside(tab)
+  for index, small in tab.bounding_boxes(css(".report")) {
+    if is_strip {
+      expect small.width <= whole[index].width / 2.0
+    } else {
+      expect small.height <= whole[index].height / 2.0
+    }
+
+    expect min(small.width, small.height) >= 24.0
+  }
+}
+
+test "every report can be picked and brought back by mouse, touch or keyboard" {
+  set_time_limit(2m)
+  way = each("mouse", "touch", "keyboard")
+  tab = open_blank_tab()
+  if way == "touch" { tab.add_touch_screen() }
+  tab.visit("/")
+  tab.resize(if way == "touch" { 390 } else { 1280 }, 800)
+  set_all_aside(tab)
+  tab.focus("How to play")
+  for index in 0..6 {
+    expect names_aside(tab) == List.filled_by(6 - index, later => names.courier(index + later))
+    match way {
+      "mouse" => for target in [css("#report-{index}"), "Bring back"] { tab.click(target) }
+      "touch" => for target in [css("#report-{index}"), "Bring back"] { tab.tap(target) }
+      else => for key in ["tab", "enter", "s"] { tab.press(key) }
+    }
+  }
+
+  expect names_aside(tab).is_empty()
+}
+
+test "the selected report stays in sight as it, or all of them, come back" {
+  set_time_limit(2m)
+  tab = open_tab("/?district=downtown&puzzle=7")
+  tab.resize(each(390, 1280), 800)
+  tab.press("1")
+  set_all_aside(tab)
+  if each(true, false) { tab.press("s") } else { start_over(tab) }
+  expect count_in_view(tab, "#report-14:not(.aside)") == 1
 }
 
 // The page makes its puzzles in JavaScript, and the tests that pin them run as native code.

@@ -14,6 +14,10 @@ pub view Study() {
   <section class="panel study" aria-label="Selected trip">
     <header>
       <h2 style.color={colors.courier(game.courier)}>"{@name}’s trip"</h2>
+      // This stays one button, so that it keeps the focus.
+      <button class="small" on.click={game.toggle_aside()}>
+        if game.is_trip_aside { "Bring back" } else { "Set aside" }
+      </button>
       <p class="reckoning">{words.reckoning(game.trip)}</p>
     </header>
     <p class="itinerary">
