@@ -3,6 +3,7 @@ import browser
 import widgets/shortcuts { Command, Listener }
 import ./game
 import ./rules/note { Mark }
+import ./rules/rota { Direction }
 import ./rules/signal { Beat, all_beats }
 import ./rules/town { Spot }
 
@@ -10,7 +11,7 @@ pub type Deed =
   | write(Mark)
   | toggle_crossing
   | move(east: Int, south: Int)
-  | turn_report(Int)
+  | turn_report(Direction)
   | toggle_aside
   | hint
   | undo
@@ -18,8 +19,8 @@ pub type Deed =
 
 const general: List<Command<Deed>> = [
   Command { id: :write(:clear), label: "Clear the junction", keys: "backspace" },
-  Command { id: :turn_report(1), label: "Next report", keys: "n" },
-  Command { id: :turn_report(-1), label: "Previous report", keys: "p" },
+  Command { id: :turn_report(:next), label: "Next report", keys: "n" },
+  Command { id: :turn_report(:previous), label: "Previous report", keys: "p" },
   Command { id: :toggle_aside, label: "Set the report aside, or bring it back", keys: "s" },
   Command { id: :hint, label: "Get a hint, or follow it", keys: "h" },
   Command { id: :undo, label: "Undo", keys: "mod+z" },
@@ -87,13 +88,17 @@ pub fn press(event: KeyEvent) {
     :write(mark) => game.write(mark)
     :toggle_crossing => {}
     :move(east, south) => move(east, south)
-    :turn_report(step) =>
-      game.select_courier((game.courier + step).floor_mod(game.puzzle.trips.size))
+    :turn_report(direction) => turn_report(direction)
     :toggle_aside => game.toggle_aside()
     :hint => game.advance_hint()
     :undo => game.step_back()
     :redo => game.step_forward()
   }
+}
+
+fn turn_report(direction: Direction) {
+  next = rota.turn(game.courier, game.puzzle.trips.size, game.aside, direction) else return
+  game.select_courier(next)
 }
 
 fn move(east: Int, south: Int) {

@@ -1,5 +1,5 @@
 import test_tabs { BrowserTab, css, open_tab, role, wait }
-import ./helpers { fill, names_aside, note_at, pick, show_solution }
+import ./helpers { fill, names_aside, note_at, pick, set_aside, show_solution }
 
 with test_tabs
 
@@ -12,6 +12,37 @@ test "the keys move, fill in, cross out and undo" {
   expect note_at(tab, "E") == "Unknown"
   tab.press("ctrl+z")
   expect note_at(tab, "E") == "Starts on 1, 2, 3 or 4"
+}
+
+fn selected_after(tab: BrowserTab, keys: [Str]) -> List<Text> {
+  var selected = List<Text>()
+  for key in keys {
+    tab.press(key)
+    selected += tab.texts(css(".report[aria-pressed=true] strong"))
+  }
+
+  selected
+}
+
+test "n and p skip the reports that are set aside, and the tally doesn't" {
+  tab = open_tab("/")
+  for (junction, beat) in [("A", 1), ("B", 4), ("D", 0), ("E", 3)] { fill(tab, junction, beat) }
+  for courier in ["Theo", "Zeke"] { set_aside(tab, courier) }
+  pick(tab, "Rosa")
+  expect selected_after(tab, ["n", "p", "p", "n"]) == ["Uma", "Rosa", "Yara", "Rosa"]
+  pick(tab, "Theo")
+  expect selected_after(tab, ["n"]) == ["Uma"]
+  expect tab.texts(css("#tally")) == ["3 of 6 explained"]
+}
+
+test "n and p go to the last whole report, and stay there" {
+  tab = open_tab("/")
+  for _ in 0..5 {
+    for key in ["s", "n"] { tab.press(key) }
+  }
+
+  pick(tab, "Uma")
+  expect selected_after(tab, ["p", "p", "n"]) == ["Zeke", "Zeke", "Zeke"]
 }
 
 test "hints alone finish a puzzle, and more presses do no harm" {

@@ -116,6 +116,12 @@ test "with all fifteen reports aside, the names are in view and every courier st
   show_solution(tab)
   set_all_aside(tab)
   expect count_in_view(tab, ".aside") == 15 and tab.is_visible("15 of 15 explained")
+  pick(tab, "Uma")
+  for key in ["n", "p"] {
+    tab.press(key)
+    expect tab.is_visible("Uma’s trip")
+  }
+
   wait(20s)
   expect tab.texts(css("#clock")) == ["Time 25 · 15 of 15 delivered"]
   tab.resize(390, 800)
