@@ -43,6 +43,12 @@ pub view Help(on.close) {
       "The mark goes by what you’ve written, right or wrong."
     </p>
     <p>
+      "When you’ve finished with a report, "
+      <strong>"Set aside"</strong>
+      " or the key s shrinks it to a name, which the keys n and p skip. You can still pick it, and then “Bring back” or s makes it whole. "
+      "It still counts, and your notes don’t change. All the reports come back when you reload, open another puzzle or start over."
+    </p>
+    <p>
       "Every district has Normal and "
       <strong>"Hard"</strong>
       " puzzles, each with its own notes. On Hard, no report gives a light away by itself, and none is spare. "
