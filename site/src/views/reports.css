@@ -51,5 +51,5 @@ li { margin: 0 }
   ul { grid-auto-flow: column; grid-auto-columns: max-content }
 
   /* In the strip it's the width that shrinks, and it keeps a whole report's height for a finger. */
-  .report.aside { min-height: 3.69rem; min-width: 2.5rem; padding-inline: 0.3rem; text-align: center }
+  .report.aside { height: 100%; min-height: 3.69rem; min-width: 2.5rem; padding-inline: 0.3rem; text-align: center }
 }

@@ -131,7 +131,7 @@ test "with all fifteen reports aside, the names are in view and every courier st
 // Only the Old Town has routes past just one light, which make the narrowest reports.
 test "a report that's set aside takes half the room or less, in the list and in the strip" {
   set_time_limit(2m)
-  tab = open_tab(each("/?district=village&puzzle=1", "/?district=downtown&puzzle=7&level=hard"))
+  tab = open_tab(each("/?district=village&puzzle=2", "/?district=downtown&puzzle=7&level=hard"))
   is_strip = each(false, true)
   tab.resize(if is_strip { 390 } else { 1280 }, 800)
   whole = tab.bounding_boxes(css(".report"))
