@@ -174,6 +174,8 @@ state, its words or its pixels. An *open* timing is one that the player's notes 
   gives: any such timing for the gray area, and one that explains the report for the colored band.
   Its edges are the earliest and the latest of those, and its time axis has room for every ride.
 - A strip is green or red just when all of its open starts agree.
+- The next or previous report is the nearest other one that isn't set aside, going round the list,
+  and there's none just when all the others are aside. That `n` and `p` go there is only tested.
 
 ## What's checked as it runs
 
@@ -207,6 +209,9 @@ state, its words or its pixels. An *open* timing is one that the player's notes 
 - A junction that has the focus is the selected one, and a digit crosses out just when the keypad
   says so. Both are tried on generated presses. The message is in a status region, but no real
   screen reader has been tried.
+- Setting a report aside: its size and its name for a screen reader, what brings it back and what
+  doesn't, and picking it by mouse, touch and keyboard. A shuffled game at each level, with `s`
+  pressed after every key, has the same notes, hints, saves and win as that game without.
 
 ## The code
 
