@@ -68,8 +68,11 @@ test "sliding a strip with a finger takes the focus along, and doesn't scroll ba
   tab = open_tab("/")
   tab.resize(360, 500)
   tab.tap("Junction F")
-  tab.scroll_by(css(".map"), 0.0, 560.0)
+  tab.scroll_by(css(".map"), 0.0, 600.0)
   box = tab.bounding_box(css("#diagram"))
+
+  // Otherwise the test's own finger would scroll the diagram into view.
+  expect box.y >= 0.0 and box.y + box.height <= 500.0
   row = 30.0 + (box.height - 78.0) / 3.0
   tab.finger_down(css("#diagram"), 100.0, row)
   tab.finger_move(css("#diagram"), 180.0, row)
