@@ -115,15 +115,16 @@ It opens within a second.
 These are claims in site/src/rules, one function's in draw/chart.stet, and one in app.stet. They're
 about calls that return, so they don't say that making a puzzle ever finishes, or that nothing
 panics. Apart from the one about "Start over", they stop at values: no claim covers the page's
-state, its words or its pixels. An *open* timing is one that the player's notes allow.
+state, its words or its pixels, or what the browser stores. A *timing* is a starting beat for every
+junction, and a beat or a timing is *open* if the player's notes allow it.
 
 **Signals and puzzles**
 
 - Just one street is green at a time, and east–west has the three beats from the start.
 - A wait ends on the first green beat, and the next block takes one beat.
 - A puzzle's solution explains every arrival and complaint, and no other timing does.
-- Nobody has to guess. While right notes leave more than the solution, some one trip rules out
-  another beat, in whatever order the trips were read.
+- Nobody has to guess. While the notes are right but unfinished, there's a trip that rules out
+  another beat by itself, whatever order the trips were read in.
 - A puzzle's trips go from shop to shop a block at a time, name the street that leads into each
   junction, and pass no junction twice. Where the shops and junctions stand is only tested.
 - All of that holds at both levels, and a Hard puzzle meets the five rules for Hard. That it opens
@@ -135,44 +136,51 @@ state, its words or its pixels. An *open* timing is one that the player's notes 
   is only tested.
 - The player wins just when their notes leave one beat at each junction, and those explain every
   trip.
-- Notes that are put on the shelf are the ones that come back. That loses no notes on another
-  puzzle, however many there are, and leaves at most one blank puzzle for their district and level.
-  Nothing of another district or level goes. Splitting the shelf by level to save it, and joining
-  it again, loses no notes. That the page starts from the newest shelf, and puts the newest notes
-  there, is only tested.
-- Laying a tab's unsaved notes on the shelf loses nothing on a puzzle that it hasn't had open since
-  its last save. When the two versions of a puzzle are merged, a saved note only gives way where
-  this tab wrote over that very note, and this tab's only where another has saved since. That the
-  right versions are merged, and that the result reaches the shelf, is only tested.
 - "Start over" only goes ahead after a yes in a dialog.
+
+**Saving**
+
+The *shelf* is the list of puzzles and their notes that the page saves.
+
+- A puzzle's notes come off the shelf as they were put there.
+- Putting them there loses no notes on another puzzle, however many there are. Nor does splitting
+  the shelf by level and joining it again.
+- It leaves at most one blank puzzle for that district and level, and removes none from any other.
+- When a tab catches up on its failed saves, the puzzles that it hasn't had open since its last good
+  save keep their notes.
+- Where that tab's note and a saved one differ about a junction, the tab's is kept just when the saved
+  one is what it wrote over. So the later note doesn't always win: see bugs 1 and 2 in REVIEWS.md.
+
+The rest of saving is only tested: that the page reads the newest shelf, merges the right versions
+and stores the result, and which puzzle it reopens (bug 3).
 
 **Hints**
 
 - There's a hint just when the puzzle isn't solved. Finding one always ends, and can't panic unless
   it runs out of stack.
 - While the notes have a mistake, the hint is about a mistake, and it never calls a right note wrong.
-- A deduction's trip passes its junction. Of the beats still open there, it rules out just those
-  that the hint names, of which there's at least one. The waits that it lists are just those that
-  some open timing gives while explaining the report.
+- With no mistake, it names a trip, a junction on its route, and just the open beats that the trip
+  rules out there, at least one. The waits that it lists are just those that the report and the
+  notes allow.
 - A wrong answer is blamed on a trip that couldn't have gone as reported with that beat, were the
-  rest of its route right. It's called evident just when the player's right notes are enough to show
-  that.
-- Following a hint never loses a right beat. Following a deduction removes just the beats that it
-  names, and following a correction takes the wrong answer back or clears the junction.
+  rest of its route right. The hint asks for more of the route just when the player's right notes
+  aren't yet enough for that trip to show it.
+- Following a hint never loses a right beat that's open. One about a mistake takes the wrong answer
+  back or clears the junction, and any other removes just the beats that it names. That taking
+  an answer back leaves the junction's other beats as they were is only tested.
 
 **Reports and the diagram**
 
-- A report is contradicted just when no open timing explains it. Otherwise it's explained if its
-  route is filled in. If it isn't, it has more to tell just when it rules out an open beat on its
-  route, and else it's open. That the list is given the written notes, and not a beat that's being
-  tried, is only tested.
+- A report is contradicted just when no open timing explains it. Any other is explained if its route
+  is filled in, has more to tell if it rules out an open beat on its route, and is otherwise "Open".
+  That the marks go by the written notes, and not a beat that's being tried, is only tested.
 - The reason for a contradiction is true. "Too early" and "too late" give the latest or the earliest
   arrival that the notes allow. A complaint that's blamed is the first that can't be squared with
-  the notes and the complaints before it. The remaining reason is only given when none of those
-  applies.
-- For a trip of any length, the diagram's times at each stop are just those that some open timing
-  gives: any such timing for the gray area, and one that explains the report for the colored band.
-  Its edges are the earliest and the latest of those, and its time axis has room for every ride.
+  the notes and the complaints before it. "Couldn't ride as reported" is only given when none of
+  those applies.
+- For a trip of any length, the gray area has just the times at each stop that the notes allow, and
+  the colored band just those that the report allows too. Their edges are the earliest and the
+  latest of those times, and the time axis has room for every ride.
 - A strip is green or red just when all of its open starts agree.
 - The next or previous report is the nearest other one that isn't set aside, going round the list,
   and there's none just when all the others are aside. That `n` and `p` go there is only tested.
@@ -206,6 +214,7 @@ state, its words or its pixels. An *open* timing is one that the player's notes 
   four sizes. Where the row of beats would run together, it has just those under the even times.
 - After a spell with no room, one mark leaves the same notes as if there had always been room.
   Unsaved notes are also compared with a model in which the last note written at a junction wins.
+  There only one tab has unsaved notes, and the other never erases a note or puts an old one back.
 - A junction that has the focus is the selected one, and a digit crosses out just when the keypad
   says so. Both are tried on generated presses. The message is in a status region, but no real
   screen reader has been tried.
