@@ -63,3 +63,64 @@ Each begins with nothing saved.
 3. **Should Undo outlast a look at another puzzle?** Erase your notes with "Start over", and press
    "Hard" and then "Normal": Undo no longer brings them back. README.md says that erasing is one step
    to undo, and not that leaving the puzzle ends that.
+
+## 2027-01-08, a second look at the same code
+
+Two more bugs, one in the diagram on a touch screen and one in the canvases. The findings above
+weren't tried again, and still stand.
+
+### What was tried
+
+The built page, in Chromium, where the first review didn't look. Touch was emulated.
+
+- The traffic on 16 puzzles, from every district and level, at every quarter of a beat (1,272
+  frames). The lights, each waiting courier and the count of deliveries agreed with a separate model,
+  and nobody ran a red light. So did the beats written by 127 presses and slides of a strip.
+- 60 puzzles and their notes, as saved by each of two older builds: the first finished page, and the
+  last before Hard. Today's page opened the same reports and notes.
+- A touch that stops a scroll, and double clicks and taps on the dialogs' buttons in seven windows.
+- A held Enter or Space on a button, keys after the focused button is disabled, Ctrl and Alt with
+  the shortcuts, the number pad, and French and Russian keys. On a Russian layout the `x` key does
+  nothing, so the next digit fills in, as the keypad says.
+- Storage that the browser forbids, high contrast, a 24-pixel default font, and a graphics reset.
+
+No other browser, real phone or screen reader was tried.
+
+### Bugs
+
+Each begins with nothing saved, on Normal Market 1.
+
+**1. A touch that only stops the page from scrolling fills in a beat.**
+
+- Input: on a touch screen of 390 by 664, select F. Flick up from the map, toward the keypad. While
+  the page is still coasting, stop it with a touch that lands on A's strip in the diagram. By
+  DevTools' touch events: drag from (200, 520) to (200, 240) in 160 ms, let go, and 80 ms later
+  touch (200, 520) and let go.
+- Right: the page stops, nothing is written, and F stays selected. That touch is a part of scrolling.
+  The browser sends no click for it, and on the keypad, a report or "Set aside" it does nothing.
+- Seen: 2 is filled in at A, which is wrong, and it's still there after a reload. The keypad now
+  says "Junction A", so the beat that was meant for F would go there. The map and Undo have both
+  scrolled out of view. A touch on D's strip fills in 5 at D, and Downtown 7's strips do the same.
+
+**2. After the browser resets its graphics, the map and the diagram stay blank.**
+
+- Input: fill in 1 at A, and restart the browser's graphics process, by DevTools'
+  `Browser.crashGpuProcess`. That stands in for a driver's reset, or a phone taking back its memory.
+- Right: the map and the diagram are drawn again, once the browser has restored the canvases.
+- Seen: both are still empty 15 seconds later. Picking another report brings back the diagram, the
+  dials and the route, but not the streets or the shops, which came back with the next puzzle. No
+  notes are lost.
+
+### For the owner to decide
+
+1. **Should the second half of a double tap reach the diagram?** On a touch screen of 820 by 1100,
+   fill in 1 at A, press "Start over", and double-tap "Erase my notes". The dialog closes, and the
+   second tap fills in 3 at D. On Downtown 7 at 390 by 800, a double tap on "Got it" fills in 1 at O.
+2. **Should a phone show the traffic and its controls together?** At 390 by 664, the time slider is
+   about 880 pixels below the map, so you can't see the traffic as you wind it back. "Run the traffic"
+   scrolls up to the map, and leaves "Pause" a screen below.
+3. **Should opening a solved puzzle scroll the page?** Solve Market 2, and press "Next number" from
+   No. 1. At 1024 by 650 the page moves, and a second press in the same place opens "How to play". At
+   844 by 390 the arrows go out of view.
+4. **Should the page work in a light high-contrast theme?** With forced colors, the diagram's times
+   are near white on white, and the example in "How to play" doesn't show which beats are green.
