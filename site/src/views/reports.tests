@@ -1,5 +1,5 @@
 import test_tabs { BoundingBox, BrowserTab, css, open_blank_tab, open_tab, wait }
-import ../helpers { fill, map_color, names_aside, pick, show_solution, start_over }
+import ../helpers { fill, map_color, names_aside, pick, set_aside, show_solution, start_over }
 import ../rules/puzzle { Puzzle }
 import ../rules/town { District }
 
@@ -43,7 +43,8 @@ test "a report is marked as the notes explain it or contradict it" {
 
 fn mark_of(tab: BrowserTab, courier: Str) -> Text? {
   index = try tab.texts(css(".report strong")).find(courier)
-  tab.attribute(css("#report-{index} [role=img].mark"), "aria-label")
+  mark = css("#report-{index} [role=img].mark")
+  if tab.is_visible(mark) { tab.attribute(mark, "aria-label") } else { none }
 }
 
 fn cross_out(tab: BrowserTab, junction: Str, beats: [Int]) {
@@ -85,6 +86,39 @@ test "what a report has to tell goes by the notes, even when they're wrong" {
   expect mark_of(tab, "Uma") == "Contradicted" and mark_of(tab, "Yara") == "Has more to tell"
   cross_out(tab, "F", [0, 1, 2])
   expect mark_of(tab, "Yara") == "Open"
+}
+
+test "a report that's aside says that it has more to tell, until it hasn't" {
+  tab = open_tab("/")
+  set_aside(tab, "Rosa")
+  expect names_aside(tab) == ["Rosa"] and mark_of(tab, "Rosa") == "Has more to tell"
+  fill(tab, "A", 1)
+  fill(tab, "D", 0)
+  expect mark_of(tab, "Rosa") is none and tab.name_of(css("#report-0")) == "Rosa, set aside"
+  tab.click("Undo")
+  expect names_aside(tab) == ["Rosa"] and mark_of(tab, "Rosa") == "Has more to tell"
+  expect tab.name_of(css("#report-0")) == "Rosa, set aside, Has more to tell"
+}
+
+test "a new note can give a report that's aside more to tell, or contradict it" {
+  set_time_limit(2m)
+  tab = open_tab("/")
+  tab.resize(each(1280, 390), 800)
+  cross_out(tab, "E", [1])
+  cross_out(tab, "B", [2])
+  cross_out(tab, "C", [0, 1, 2])
+  set_aside(tab, "Uma")
+  expect names_aside(tab) == ["Uma"] and mark_of(tab, "Uma") is none
+  fill(tab, "B", 4)
+  expect names_aside(tab) == ["Uma"] and mark_of(tab, "Uma") == "Has more to tell"
+  pick(tab, "Theo")
+  tab.press("n")
+  expect tab.is_visible("Wen’s trip")
+  start_over(tab)
+  set_aside(tab, "Uma")
+  fill(tab, "C", 0)
+  expect names_aside(tab) == ["Uma"] and mark_of(tab, "Uma") == "Contradicted"
+  expect tab.name_of(css("#report-2")) == "Uma, set aside, Contradicted"
 }
 
 fn set_all_aside(tab: BrowserTab) {
