@@ -1,3 +1,4 @@
+import random
 import test_tabs { BoundingBox, BrowserTab, css, open_blank_tab, open_tab, wait }
 import ../helpers { fill, map_color, names_aside, pick, set_aside, show_solution, start_over }
 import ../rules/puzzle { Puzzle }
@@ -128,6 +129,31 @@ fn set_all_aside(tab: BrowserTab) {
   }
 }
 
+const keys_to_try: List<Text> = ["h", "h", "0", "2", "x", "5", "right", "down", "left", "ctrl+z"]
+
+test "through a whole game, a small report has more to tell or is contradicted as a whole one is" {
+  set_time_limit(3m)
+  address = "/?district=village&puzzle=3&level={each("normal", "hard")}"
+  (small, whole) = (open_tab(address), open_tab(address, browser: "whole"))
+  set_all_aside(small)
+  var rng = random.new(1), keys = keys_to_try + keys_to_try, seen = Set<Text>()
+  rng.shuffle(edit keys)
+  while not whole.is_visible(css(".finale")) {
+    key = keys.pop() else "h"
+    for tab in [small, whole] { tab.press(key) }
+    for index, courier in whole.texts(css(".report strong")) {
+      mark = whole.attribute(css("#report-{index} .mark"), "aria-label") else panic("it has a mark")
+      seen.add(mark)
+      is_news = mark is "Has more to tell" | "Contradicted"
+      expect mark_of(small, courier) == if is_news { some(mark) } else { none }
+      expect small.name_of(css("#report-{index}"))
+        == if is_news { "{courier}, set aside, {mark}" } else { "{courier}, set aside" }
+    }
+  }
+
+  expect seen.size == 4
+}
+
 // How many of these reports show in full, without scrolling the list.
 fn count_in_view(tab: BrowserTab, selector: Str) -> Int {
   list = tab.bounding_box(css("#reports"))
@@ -160,6 +186,29 @@ test "with all fifteen reports aside, the names are in view and every courier st
   expect tab.texts(css("#clock")) == ["Time 25 · 15 of 15 delivered"]
   tab.resize(390, 800)
   expect count_in_view(tab, ".aside") >= 4 and not tab.overflows_horizontally(css("html"))
+}
+
+test "a small report's mark is beside the name, and moves nothing as it comes and goes" {
+  set_time_limit(2m)
+  tab = open_tab("/")
+  tab.resize(each(1280, 390), 800)
+  set_all_aside(tab)
+  reports = tab.bounding_boxes(css(".report"))
+  couriers = tab.bounding_boxes(css(".report strong"))
+  marks = tab.bounding_boxes(css(".report .mark"))
+  for index, name in couriers {
+    mark = marks[index]
+    expect is_inside(mark, reports[index]) and mark.width >= 14.0
+    expect 0.0 <= mark.x - name.x - name.width < 10.0
+    expect name.y < mark.y + mark.height / 2.0 < name.y + name.height
+  }
+
+  show_solution(tab)
+  expect tab.count(css(".report .mark")) == 0
+  for index, plain in tab.bounding_boxes(css(".report")) {
+    expect (plain.width - reports[index].width).abs() < 0.1
+      and plain.height == reports[index].height
+  }
 }
 
 // Only the Old Town has routes past just one light, which make the narrowest reports.
