@@ -46,7 +46,7 @@ These must always hold:
 - Every Hard puzzle has one solution, needs no guess, and meets the five rules for Hard below.
 - A district, level and number always give the same puzzle, and every old link and saved note opens
   the puzzle that it did before.
-- A report says that it has more to tell just when it does.
+- A report, aside or not, says that it has more to tell, or is contradicted, just when that's so.
 - Setting a report aside, or bringing it back, never changes your notes, the hint that you get, or
   whether the puzzle is solved.
 - Every report can be picked and brought back, by mouse, touch or keyboard.
@@ -73,12 +73,14 @@ ends it and writes nothing. Any other key, a click or a touch ends it and then d
 does, so a click on one of the keypad's beats still fills it in. Shift, Ctrl, Alt or Meta alone
 doesn't end it, and a held `x` is one press.
 
-**A report that's set aside** keeps its place in the list, and shrinks to the courier's name, dimmed,
-in half the room or less. A screen reader is told. Any report can be set aside, at either level and
-once the puzzle is solved. It stays selected, and picking it later shows its route and diagram but
-doesn't bring it back, nor does a hint that names it. "Bring back" or `s` does, and a held `s` is one
-press. `n` and `p` skip it, and leave the selection alone if there's no other report to go to. Tab
-still stops at it, the tally still counts it, and its courier still rides in the traffic.
+**A report that's set aside** keeps its place in the list, and shrinks to the courier's name,
+dimmed, in half the room or less. Beside the name it has the mark "Has more to tell" or
+"Contradicted", undimmed, whenever a whole report would, and no other. A screen reader is told both.
+Any report can be set aside, at either level and once the puzzle is solved. It stays selected, and
+picking it later shows its route and diagram but doesn't bring it back, nor does a hint that names
+it. "Bring back" or `s` does, and a held `s` is one press. `n` and `p` skip it, and leave the
+selection alone if there's no other report to go to. Tab still stops at it, the tally still counts
+it, and its courier still rides in the traffic.
 
 **Setting aside isn't a note.** Undo and Redo pass it by, a hint that's showing stays, and nothing is
 saved or shared with another tab. All the reports come back when you reload, open another puzzle or
@@ -220,7 +222,8 @@ and stores the result, and which puzzle it reopens (bug 3).
   screen reader has been tried.
 - Setting a report aside: its size and its name for a screen reader, what brings it back and what
   doesn't, and picking it by mouse, touch and keyboard. A shuffled game at each level, with `s`
-  pressed after every key, has the same notes, hints, saves and win as that game without.
+  pressed after every key, has the same notes, hints, saves and win as that game without. Through
+  another, each small report's mark is compared with the whole one's.
 
 ## The code
 

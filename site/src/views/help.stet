@@ -46,6 +46,7 @@ pub view Help(on.close) {
       "When you’ve finished with a report, "
       <strong>"Set aside"</strong>
       " or the key s shrinks it to a name, which the keys n and p skip. You can still pick it, and then “Bring back” or s makes it whole. "
+      "Its mark shows whenever it has more to tell, or is contradicted. "
       "It still counts, and your notes don’t change. All the reports come back when you reload, open another puzzle or start over."
     </p>
     <p>

@@ -31,8 +31,9 @@ li { margin: 0 }
 .report[aria-pressed="true"] { background: var(--raised); border-color: var(--courier) }
 .report strong { color: var(--courier) }
 
-.report.aside { display: block; padding-block: 0.15rem; font-size: 0.8rem }
+.report.aside { display: flex; padding-block: 0.15rem; font-size: 0.8rem }
 .aside strong { color: var(--dim); font-weight: 400 }
+.aside .mark :global(svg) { width: 1em; height: 1em }
 
 .times { grid-column: span 2; text-align: end; white-space: nowrap; font-variant-numeric: tabular-nums }
 .route { grid-column: span 2; display: flex; align-items: center; gap: 3px; font-size: 0.85rem }
@@ -51,5 +52,9 @@ li { margin: 0 }
   ul { grid-auto-flow: column; grid-auto-columns: max-content }
 
   /* In the strip it's the width that shrinks, and it keeps a whole report's height for a finger. */
-  .report.aside { height: 100%; min-height: 3.69rem; min-width: 2.5rem; padding-inline: 0.3rem; text-align: center }
+  .report.aside { height: 100%; min-height: 3.69rem; min-width: 2.5rem; padding-inline: 0.15rem; justify-content: center; gap: 0.1rem }
+  .aside .mark { font-size: 0.9rem }
+
+  /* A name alone leaves the mark's room, so that the strip stays still as marks come and go. */
+  .aside strong:only-child { margin-inline: 0.5rem }
 }

@@ -46,21 +46,30 @@ fn scroll_to_report(index: Size) {
 view Report(index: Size, trip: Trip, verdict: Verdict) {
   live is_aside = game.aside.has(index)
 
+  // Only these marks are shown by a report that's aside.
+  live has_news = verdict is :telling | :clash(_)
+  live small_label = if @has_news {
+    "{names.courier(index)}, set aside, {mark_label(verdict)}"
+  } else {
+    "{names.courier(index)}, set aside"
+  }
+
   <button
     class="plain report"
     class.aside={@is_aside}
     id="report-{index}"
-    aria-label={if @is_aside { "{names.courier(index)}, set aside" } else { none }}
+    aria-label={if @is_aside { @small_label } else { none }}
     aria-pressed={index == game.courier}
     style.--courier={colors.courier(index)}
     on.click={game.select_courier(index)}
   >
     <strong>{names.courier(index)}</strong>
-    if not @is_aside { <Details trip={trip} verdict={verdict}/> }
+    if not @is_aside { <Details trip={trip}/> }
+    if @has_news or not @is_aside { <Mark verdict={verdict}/> }
   </button>
 }
 
-view Details(trip: Trip, verdict: Verdict) {
+view Details(trip: Trip) {
   <span class="times">"{trip.departure} → {trip.arrival}"</span>
   <span class="route">
     <span>{names.shops[trip.origin].sign}</span>
@@ -75,18 +84,30 @@ view Details(trip: Trip, verdict: Verdict) {
     }
     <span>{names.shops[trip.destination].sign}</span>
   </span>
-  match verdict {
-    :open => <span class="mark open" role="img" aria-label="Open">
-      <Icon name={icons.circle_dashed}/>
-    </span>
-    :telling => <span class="mark telling" role="img" aria-label="Has more to tell">
-      <Icon name={icons.message_square_more}/>
-    </span>
-    :explained => <span class="mark explained" role="img" aria-label="Explained">
-      <Icon name={icons.circle_check}/>
-    </span>
-    :clash(_) => <span class="mark clash" role="img" aria-label="Contradicted">
-      <Icon name={icons.octagon_x}/>
-    </span>
-  }
+}
+
+view Mark(verdict: Verdict) {
+  <span
+    class="mark"
+    class.open={verdict == :open}
+    class.telling={verdict == :telling}
+    class.explained={verdict == :explained}
+    class.clash={verdict is :clash(_)}
+    role="img"
+    aria-label={mark_label(verdict)}
+  >
+    match verdict {
+      :open => <Icon name={icons.circle_dashed}/>
+      :telling => <Icon name={icons.message_square_more}/>
+      :explained => <Icon name={icons.circle_check}/>
+      :clash(_) => <Icon name={icons.octagon_x}/>
+    }
+  </span>
+}
+
+table mark_label(verdict: Verdict) -> Str {
+  :open      => "Open"
+  :telling   => "Has more to tell"
+  :explained => "Explained"
+  :clash(_)  => "Contradicted"
 }

@@ -211,10 +211,13 @@ test "a small report's mark is beside the name, and moves nothing as it comes an
   }
 }
 
-// Only the Old Town has routes past just one light, which make the narrowest reports.
+// Only the Old Town has routes past just one light, which make the narrowest reports. In No. 5
+// that's Rosa's, whose name is the widest that such a report ever has.
 test "a report that's set aside takes half the room or less, in the list and in the strip" {
   set_time_limit(2m)
-  tab = open_tab(each("/?district=village&puzzle=2", "/?district=downtown&puzzle=7&level=hard"))
+  tab = open_tab(
+    "/?district={each("village&puzzle=2", "village&puzzle=5", "downtown&puzzle=7&level=hard")}"
+  )
   is_strip = each(false, true)
   tab.resize(if is_strip { 390 } else { 1280 }, 800)
   whole = tab.bounding_boxes(css(".report"))

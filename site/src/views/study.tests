@@ -11,7 +11,7 @@ fn open_with_rosa_explained() -> BrowserTab {
   tab
 }
 
-test "a report that's set aside is just a name, until it's brought back" {
+test "an explained report that's set aside is just a name, until it's brought back" {
   tab = open_with_rosa_explained()
   whole = tab.texts(css(".report"))
   tab.click("Set aside")
@@ -32,7 +32,7 @@ test "a screen reader is told that a report is set aside" {
   tab = open_tab("/")
   whole = tab.name_of(css("#report-1"))
   set_aside(tab, "Theo")
-  expect tab.name_of(css("#report-1")) == "Theo, set aside"
+  expect tab.name_of(css("#report-1")) == "Theo, set aside, Has more to tell"
   expect tab.has_text(css(".reports [role=status]"), "Theo’s report is set aside.")
   tab.click("Bring back")
   expect tab.name_of(css("#report-1")) == whole
