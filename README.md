@@ -6,7 +6,7 @@ the couriers' reports: their routes, when they left, when they arrived, and the 
 It's a web page written in Stet, whose pages are experimental. It has only been tried in Chromium.
 
     stet run --watch    # serves it at http://127.0.0.1:8080
-    stet test           # the page's tests need Chromium
+    stet test --scripts # the page's tests need Chromium
     stet prove
 
 ## How to play
@@ -61,6 +61,11 @@ different puzzles, each with its own notes, and notes from before there were lev
 
 **"Start over" asks first.** "Keep them" or Escape changes nothing, not even a hint or Undo. "Erase
 my notes" is one step to undo.
+
+**A stray press does nothing.** A touch on the diagram while the page is coasting from a flick, or
+within 0.15 s of that, only stops the page. When a press closes a dialog, or dismisses the notice,
+another in the same place within half a second is taken for the second half of a double tap or
+click, whatever it lands on.
 
 **The map is one stop for Tab.** Tab lands on the selected junction from either side, the arrows
 move about, and the next Tab leaves with the selection unchanged. While the focus is in the map it
@@ -212,6 +217,9 @@ and stores the result, and which puzzle it reopens (bug 3).
 - The page itself: its words and figures, chosen pixels of the map, the diagram and the traffic,
   dragging, a touch that turns into a scroll, the keys (held down too), undo, saving, two tabs at
   once, a tab that missed another's save, and a phone's layout.
+- Stray presses: a double press by mouse and by finger on each dialog's buttons, and over the
+  controls beside the help, and a touch as a scroll ends. A script in test/ stops a real flick on a
+  strip, in Chromium with an emulated touch screen. No real phone has been tried.
 - A wait's label is beside its junction's lines and clear of them, on generated trips and notes at
   four sizes. Where the row of beats would run together, it has just those under the even times.
 - After a spell with no room, one mark leaves the same notes as if there had always been room.
@@ -228,9 +236,10 @@ and stores the result, and which puzzle it reopens (bug 3).
 ## The code
 
 In site/src, rules/ has the puzzle with no page in it, draw/ paints the canvases, and views/ has the
-markup. The state is in game.stet, keys.stet and replay.stet. rules/honesty.stet defines what a hint
-has to mean, rules/hard.stet what makes a puzzle Hard, and rules/proofs/ has the longer lemmas. The
-proofs/ folder at the top is `stet prove`'s own.
+markup. The state is in game.stet, keys.stet, presses.stet and replay.stet. rules/honesty.stet
+defines what a hint has to mean, rules/hard.stet what makes a puzzle Hard, and rules/proofs/ has the
+longer lemmas. The proofs/ folder at the top is `stet prove`'s own. The scripts in test/ drive
+Chromium where a page test can't.
 
 A Hard puzzle is made like a Normal one, from trips that give no light away. Then the spare trips
 are dropped, and if what's left breaks a rule, it starts again from a new solution.

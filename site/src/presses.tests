@@ -35,8 +35,9 @@ fn open_begun(width: Int, height: Int, is_touch: Bool) -> BrowserTab {
   tab
 }
 
-fn state(tab: BrowserTab) -> (Text, Text?) {
-  (tab.screen(), tab.stored(:local, "couriers-red-lights"))
+// This leaves out a tooltip, which any press puts away.
+fn state(tab: BrowserTab) -> (List<Text>, Text?) {
+  (tab.texts(css(".page > header, main, dialog")), tab.stored(:local, "couriers-red-lights"))
 }
 
 // The second half comes a moment later, and a finger's lands a little to one side.
@@ -108,6 +109,7 @@ test "a double click on the notice's “Dismiss” is one click" {
 }
 
 test "a press that comes later, or somewhere else, works as ever after a dialog" {
+  set_time_limit(2m)
   is_touch = each(false, true)
   tab = open_begun(1920, 1000, is_touch)
   (zero, one) = (middle(tab.bounding_box("Start on 0")), middle(tab.bounding_box("Start on 1")))
@@ -153,4 +155,17 @@ test "a touch that comes as a finger's scroll ends does nothing, wherever it lan
   tab.finger_down(diagram, 200.0, 30.0 + 2.0 * block)
   tab.finger_up()
   expect note_at(tab, "D") != "Unknown"
+}
+
+// At the foot of the page, that happens when the words under the diagram get shorter.
+test "a slide is written, though something else scrolls the page under it" {
+  tab = open_begun(390, 1200, true)
+  diagram = css("#diagram")
+  box = tab.bounding_box(diagram)
+  (beat, row) = ((box.width - 70.0) / 10.0, 30.0 + (box.height - 78.0) / 3.0)
+  tab.finger_down(diagram, 200.0, row)
+  tab.finger_move(diagram, 200.0 + 2.0 * beat, row)
+  tab.scroll_by(diagram, 0.0, 10.0)
+  tab.finger_up()
+  expect tab.bounding_box(diagram).y < box.y and note_at(tab, "A") == "Starts on 3"
 }

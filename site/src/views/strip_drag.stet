@@ -3,6 +3,7 @@
 // turn out to be a scroll.
 import ../draw/chart { Chart, left_margin }
 import ../game
+import ../presses
 import ../rules/signal { Beat, beat_at, start_for_green }
 
 data Grip { pointer: Int, x: F64, start: Beat }
@@ -12,7 +13,7 @@ pub helper strip_drag(chart: Chart) {
   pub var is_over_strip = false
 
   pub fn press(event: PointerEvent) {
-    if event.button != 0 or event.x < left_margin { return }
+    if event.button != 0 or event.x < left_margin or presses.is_stray() { return }
     stop = game.trip.stops[chart.stop_at(event.y) else return]
 
     // A strip that has its beat stays where it is. A blank one turns green under the pointer.
@@ -32,6 +33,7 @@ pub helper strip_drag(chart: Chart) {
   }
 
   pub fn release(event: PointerEvent) {
+    if presses.is_stray() { return cancel() }
     if @grip?.pointer != event.id { return select_label(event) }
     @grip = none
     trial = game.trial else return
