@@ -33,11 +33,34 @@ test "the notes on 150 puzzles are all there after a reload" {
   }
 }
 
-test "a link opens its puzzle, and a broken one opens the usual puzzle" {
+test "a link opens its puzzle, and a broken one opens the last puzzle" {
   tab = open_tab("/?district=downtown&puzzle=77")
   expect tab.count(css(".map button")) == 16 and tab.is_visible("No. 77")
   tab.visit("/?district=moon&puzzle=-3")
-  expect tab.address() == "/?district=market&puzzle=1"
+  expect tab.address() == "/?district=downtown&puzzle=77"
+  expect open_tab("/?district=moon&puzzle=-3", browser: "new").address()
+    == "/?district=market&puzzle=1"
+}
+
+test "a puzzle from a link is remembered, at either level, with notes on it or not" {
+  set_time_limit(2m)
+  (downtown, midtown) = ("/?district=downtown&puzzle=77", "/?district=midtown&puzzle=5&level=hard")
+  open_tab(downtown).close()
+  for address in ["/", "/?district=moon&puzzle=-3"] {
+    expect open_tab(address).address() == downtown
+  }
+
+  open_tab(midtown).close()
+  tab = open_tab("/")
+  expect tab.address() == midtown
+  for label in ["Normal", "Downtown"] { tab.click(label) }
+  expect tab.address() == downtown
+  fill(tab, "A", 1)
+  tab.click("Market")
+  tab.visit(downtown)
+  tab.close()
+  later = open_tab("/")
+  expect later.address() == downtown and note_at(later, "A") == "Starts on 1"
 }
 
 test "a friend's puzzle is still there after a look at another district" {
