@@ -1,5 +1,9 @@
+import random
 import test_tabs { BrowserTab, css, open_tab, role }
 import ../helpers { fill, note_at, pick, show_solution, start_over }
+import ../rules/level { Level }
+import ../rules/shelf { PuzzleId, first_puzzle }
+import ../rules/town { District }
 
 with test_tabs
 
@@ -130,6 +134,46 @@ test "a level or a district goes to the puzzle that was last open at both" {
   tab.click("Normal")
   tab.visit("/?level=hard")
   expect tab.address() == "/?district=midtown&puzzle=2"
+}
+
+fn link_to(id: PuzzleId) -> Text {
+  "/?district={id.district.name}&puzzle={id.number}{if id.level == :hard { "&level=hard" } else { "" }}"
+}
+
+type Way = link | link_in_new_tab | district_button | level_button | next_number | mark
+
+test "however each puzzle is reached, the last one is remembered, and the last of each series" {
+  set_time_limit(3m)
+  var rng = random.new(each(1, 2)), ways = Way.all.flat_map(way => List.filled(3, way))
+  rng.shuffle(edit ways)
+  var tab = open_tab("/"), last = first_puzzle, numbers = Map<(District, Level), Int>()
+  for way in ways {
+    (district, level) = (District.all[rng.below(2)], Level.all[rng.below(2)])
+    match way {
+      :link | :link_in_new_tab => {
+        last = PuzzleId { district, level, number: 1 + rng.below(3) }
+        if way == :link { tab.visit(link_to(last)) } else { tab = open_tab(link_to(last)) }
+      }
+      :district_button => {
+        tab.click(role(:button, district.label))
+        last = PuzzleId { ..last, district, number: numbers.get((district, last.level)) else 1 }
+      }
+      :level_button => {
+        tab.click(role(:button, level.label))
+        last = PuzzleId { ..last, level, number: numbers.get((last.district, level)) else 1 }
+      }
+      :next_number => {
+        tab.click(role(:button, "Next number"))
+        last = PuzzleId { ..last, number: last.number + 1 }
+      }
+      :mark => tab.press("1")
+    }
+
+    numbers[(last.district, last.level)] = last.number
+    bare = open_tab("/")
+    expect tab.address() == link_to(last) and bare.address() == link_to(last)
+    bare.close()
+  }
 }
 
 // This is just as the page wrote it before there were levels.
