@@ -34,13 +34,14 @@ puzzle that was last open there, or else No. 1. "How to play" lists the keys.
 
 The address names the puzzle, so you can send it to a friend. A Hard one's ends in `&level=hard`, and
 no level, or any other, means Normal. An address that names no puzzle opens the last one, at its own
-level.
+level. A puzzle that you reach by a link, a reload, Back or Forward counts as opened, as by a button.
 
 ## Your notes, and where they go
 
 These must always hold:
 
 - Nothing that you do on one puzzle erases your saved notes on another, however many you've played.
+- The puzzle that you last opened is remembered, however you reached it.
 - When a junction has the focus, it's the selected one.
 - A digit crosses out just when the keypad says that it will.
 - Every Hard puzzle has one solution, needs no guess, and meets the five rules for Hard below.
@@ -159,7 +160,7 @@ The *shelf* is the list of puzzles and their notes that the page saves.
   one is what it wrote over. So the later note doesn't always win: see bugs 1 and 2 in REVIEWS.md.
 
 The rest of saving is only tested: that the page reads the newest shelf, merges the right versions
-and stores the result, and which puzzle it reopens (bug 3).
+and stores the result, and which puzzle it reopens.
 
 **Hints**
 
@@ -206,7 +207,8 @@ and stores the result, and which puzzle it reopens (bug 3).
   Runs outside the tests made all 999,999 of each, and none had more than 27 trips.
 - Hard Nos. 1 to 100 and 999,999 of each district are checked against the five rules by a separate
   model. On each, the first hint fills nothing in, and the hints solve it.
-- Old links and notes open the Normal puzzle, and each level and district remembers its place.
+- Old links and notes open the Normal puzzle, and each level and district remembers its place,
+  through shuffled links, buttons and marks. A script tries Back to a page that the browser kept.
 - The definition of "explains" that the proofs use is right. It's compared with a separate model
   that tries every open timing of a trip past one to five lights, as are what a trip rules out, the
   diagram's times, and a report's mark and reason.

@@ -1,4 +1,5 @@
 // The puzzle that's being played, the player's notes on it, and what they've selected.
+import browser
 import json
 import router
 import storage
@@ -26,6 +27,9 @@ live last_level = storage.slot("couriers-red-lights-level", Level.normal, shows_
 // This hears of every key that starts with Normal's.
 live other_tabs = storage.watch(normal_key, on.outside_change: catch_up())
 var drafts = Drafts()
+
+// The address is about to be replaced, so this is read first.
+var came_by_link = linked_puzzle() is not none
 
 pub var id = linked_puzzle() else saved_at(@last_level.value).latest()
 pub var notes = saved_at(@id.level).notes(@id)
@@ -82,12 +86,23 @@ task update_address {
   }
 }
 
+// A puzzle that's reached by a link, or by Back or Forward, is opened as much as by a button.
+task remember_arrival {
+  if @came_by_link { remember() }
+  window.on_pageshow(event => if event.persisted { remember() })
+}
+
+fn remember() {
+  catch_up()
+  save()
+}
+
 pub fn open(next: PuzzleId) {
   if next == @id { return }
-  catch_up()
 
-  // The puzzle that's being left isn't on the shelf yet, if it came by a link.
-  save()
+  // The puzzle that's being left may not be on the shelf, if it's the first or another tab has
+  // looked at others.
+  remember()
   (@id, @junction, @courier) = (next, 0, 0)
   @aside.clear()
   begin_from(newest().notes(next))

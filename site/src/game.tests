@@ -112,7 +112,7 @@ test "a spell with no room at both levels has one notice, and one mark then save
 
 test "tabs share their notes on a Hard puzzle, and not with a tab on the Normal one" {
   hard = "/?district=market&puzzle=1&level=hard"
-  (left, right, normal) = (open_tab(hard), open_tab(hard), open_tab("/"))
+  (normal, left, right) = (open_tab("/"), open_tab(hard), open_tab(hard))
   fill(left, "A", 1)
   fill(normal, "A", 3)
   fill(right, "B", 4)
