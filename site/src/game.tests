@@ -1,4 +1,4 @@
-import test_tabs { BrowserTab, open_tab }
+import test_tabs { BrowserTab, open_tab, wait }
 import ./helpers { fill, note_at }
 
 with test_tabs
@@ -193,6 +193,46 @@ test "a tab that can't save still shows its own notes, and what another tab adds
   tab.click("Market")
   expect note_at(tab, "A") == "Starts on 1" and tab.is_visible(notice)
   expect tab.stored(:local, key) == saved_elsewhere
+}
+
+fn top_row(tab: BrowserTab) -> List<Text> { ["A", "B", "C"].map(it => note_at(tab, it) else "") }
+
+fn expect_everywhere(tabs: [BrowserTab], expected: List<Text>) {
+  for tab in tabs { expect top_row(tab) == expected }
+  tabs[0].reload()
+  expect top_row(tabs[0]) == expected
+}
+
+fn set_all_full(tabs: [BrowserTab], is_full: Bool) {
+  for tab in tabs { tab.set_storage_full(is_full) }
+}
+
+test "when two tabs have no room, the later note wins, whichever tab saves first" {
+  set_time_limit(2m)
+  (first, second) = (open_tab("/"), open_tab("/"))
+  set_all_full([first, second], true)
+  fill(second, "A", 2)
+  wait(1s)
+  fill(first, "A", 1)
+  set_all_full([first, second], false)
+  (early, late) = each((second, first), (first, second))
+  fill(early, "B", 4)
+  fill(late, "C", 5)
+  expect_everywhere([first, second], ["Starts on 1", "Starts on 4", "Starts on 5"])
+}
+
+test "an unsaved note doesn't come back after another tab has replaced it and erased the puzzle" {
+  first = open_tab("/")
+  first.set_storage_full(true)
+  fill(first, "A", 1)
+  first.set_storage_full(false)
+  second = open_tab("/?district=market&puzzle=1")
+  fill(second, "A", 2)
+  expect note_at(first, "A") == "Starts on 2"
+  helpers.start_over(second)
+  expect note_at(first, "A") == "Unknown" and note_at(second, "A") == "Unknown"
+  fill(first, "B", 4)
+  expect_everywhere([first, second], ["Unknown", "Starts on 4", "Unknown"])
 }
 
 test "damaged notes are set aside, and not written over, even after a failed save" {
