@@ -235,6 +235,32 @@ test "an unsaved note doesn't come back after another tab has replaced it and er
   expect_everywhere([first, second], ["Unknown", "Starts on 4", "Unknown"])
 }
 
+// Each leaves A blank, as it was saved, so the notes alone don't show that anything was done.
+const blanking_moves: List<List<Move>> = [
+  [:press("backspace")],
+  [:press("2"), :press("ctrl+z")],
+  [:click("Junction B"), :press("2"), :start_over],
+  [:press("2"), :start_over, :click("Next number"), :click("Next number")],
+]
+
+test "any way of blanking a junction beats an earlier note there, and loses to a later one" {
+  set_time_limit(3m)
+  (moves, is_blanked_last) = (each(blanking_moves), each(true, false))
+  (writer, blanker) = (open_tab("/"), open_tab("/"))
+  set_all_full([writer, blanker], true)
+  if is_blanked_last { writer.press("1") }
+  wait(1s)
+  for move in moves { make(blanker, move) }
+  wait(1s)
+  if not is_blanked_last { writer.press("1") }
+  set_all_full([writer, blanker], false)
+  fill(blanker, "D", 0)
+  fill(writer, "C", 5)
+  writer.reload()
+  expect top_row(writer)
+    == [if is_blanked_last { "Unknown" } else { "Starts on 1" }, "Unknown", "Starts on 5"]
+}
+
 test "damaged notes are set aside, and not written over, even after a failed save" {
   tab = open_tab("/")
   tab.store(:local, key, "nonsense")

@@ -64,6 +64,62 @@ test "each junction shows the last note that any tab wrote there" (steps: Steps)
   }
 }
 
+type TabNumber = Int where 0 <= it < 3
+type Deed = fill(Few) | clear | erase | look | hear
+type Turn = play(TabNumber, Deed, Spot) | set_room(Bool)
+type Turns = List<Turn> where it.size <= 40
+
+// Tabs that share a shelf. One is only told of the others' saves when it does something.
+type Browser {
+  stored: Shelf = Shelf(),
+  tabs: List<Drafts> = List.filled(3, Drafts()),
+  has_room: Bool = false,
+}
+
+fn Browser.shown(edit self, tab: TabNumber) -> Shelf { with_drafts(@stored, @tabs[tab]) }
+
+fn Browser.write(edit self, tab: TabNumber, id: PuzzleId, junctions: [Size], note: Note) {
+  var notes = @shown(tab).notes(id)
+  for at in junctions { notes[at] = note }
+  @tabs[tab].put(@stored, id, notes)
+  @save(tab)
+}
+
+fn Browser.save(edit self, tab: TabNumber) {
+  if @has_room { (@stored, @tabs[tab]) = (@shown(tab), Drafts()) }
+}
+
+test "the last thing done at a junction wins, whichever tabs had no room" (
+  turns: Turns,
+  first_to_save: TabNumber,
+) {
+  var browser = Browser {}, last = Map<(PuzzleId, Size), (TabNumber, Note)>()
+  for turn in turns {
+    match turn {
+      :set_room(has_room) => browser.has_room = has_room
+      :play(tab, :hear, _) => _ = browser.shown(tab)
+      :play(tab, deed, spot) => {
+        note = if deed is :fill(beat) { filled(beat) } else { Note() }
+        junctions: List<Size> = match deed {
+          :erase => List.filled_by(spot.id().district.junction_count(), at => at)
+          :look => []
+          else => [spot.junction]
+        }
+
+        browser.write(tab, spot.id(), junctions, note)
+        for at in junctions { last[(spot.id(), at)] = (tab, note) }
+        for (id, at), (writer, written) in last {
+          if writer == tab { expect browser.shown(tab).notes(id)[at] == written }
+        }
+      }
+    }
+  }
+
+  browser.has_room = true
+  for later in 0..3 { browser.save((first_to_save + later) % 3) }
+  for (id, at), (_, written) in last { expect browser.stored.notes(id)[at] == written }
+}
+
 test "leafing through puzzles with no room piles up no drafts" {
   var drafts = Drafts()
   for number in 1..=300 {
