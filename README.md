@@ -41,6 +41,8 @@ level. A puzzle that you reach by a link, a reload, Back or Forward counts as op
 These must always hold:
 
 - Nothing that you do on one puzzle erases your saved notes on another, however many you've played.
+- Your notes change only as you meant them to, and an earlier note never replaces a later one,
+  within the first of the limits below.
 - The puzzle that you last opened is remembered, however you reached it.
 - When a junction has the focus, it's the selected one.
 - A digit crosses out just when the keypad says that it will.
@@ -56,9 +58,13 @@ These must always hold:
 be saved, and deletes nothing to make room. Once there's room, the next mark saves this puzzle's
 notes as they show, keeps what other tabs have saved, and takes the notice away. It also saves
 what you wrote on other puzzles meanwhile. If another tab has written on the same puzzle, you get
-both tabs' notes, and the later one where they differ about a junction. Of the puzzles that you only
-looked at, just the latest for each district and level is remembered. Normal and Hard No. 7 are
-different puzzles, each with its own notes, and notes from before there were levels are Normal's.
+both tabs' notes. Of the puzzles that you only looked at, just the latest for each district and
+level is remembered. Normal and Hard No. 7 are different puzzles, each with its own notes, and notes
+from before there were levels are Normal's.
+
+**The last thing that you did at a junction wins,** in whichever tab, and whenever it's saved.
+Clearing, Undo and Redo count, and so does a mark that leaves the note as it was. "Start over" and
+"Show the solution" count at every junction.
 
 **"Start over" asks first.** "Keep them" or Escape changes nothing, not even a hint or Undo. "Erase
 my notes" is one step to undo.
@@ -91,6 +97,20 @@ it, and its courier still rides in the traffic.
 **Setting aside isn't a note.** Undo and Redo pass it by, a hint that's showing stays, and nothing is
 saved or shared with another tab. All the reports come back when you reload, open another puzzle or
 erase your notes with "Start over", and undoing that only brings back the notes.
+
+## Limits
+
+- Where the page can't know which of two notes came last, the saved one wins. Notes carry the time
+  by the device's clock, so a tab that was frozen can usually still tell. It can't if the times are
+  equal, if the clock is behind its unsaved note, or if the other tab runs an older page, which saves
+  no times. A change that such a page made and took back while this tab was frozen goes unnoticed,
+  and so does a clock that was put back and has since caught up.
+- Leaving a puzzle ends its Undo.
+- A dismissed "couldn't be saved" stays away for that spell.
+- A damaged save blanks its level without a message.
+- A light high-contrast theme isn't supported.
+- A phone can't show the traffic and its slider together.
+- Opening a solved puzzle may scroll the page.
 
 ## The rules
 
@@ -150,17 +170,21 @@ junction, and a beat or a timing is *open* if the player's notes allow it.
 
 The *shelf* is the list of puzzles and their notes that the page saves.
 
-- A puzzle's notes come off the shelf as they were put there.
-- Putting them there loses no notes on another puzzle, however many there are. Nor does splitting
-  the shelf by level and joining it again.
-- It leaves at most one blank puzzle for that district and level, and removes none from any other.
+- A puzzle's notes, and their times, come off the shelf as they were put there.
+- Putting them there loses no notes on another puzzle, however many there are, nor the time of an
+  erasing. Splitting the shelf by level and joining it again loses no notes.
+- It leaves at most one puzzle that was only looked at for that district and level, and removes none
+  from any other.
 - When a tab catches up on its failed saves, the puzzles that it hasn't had open since its last good
   save keep their notes.
-- Where that tab's note and a saved one differ about a junction, the tab's is kept just when the saved
-  one is what it wrote over. So the later note doesn't always win: see bugs 1 and 2 in REVIEWS.md.
+- When one puzzle's unsaved notes are merged with the saved ones, a saved note only gives way to a
+  note with a later time, or to one that was written over it or has beaten it before. A saved note
+  with no time counts as that same one if it reads the same.
+- The unsaved note is kept if nothing was saved there since. It's also kept if what was saved has an
+  earlier time, unless the clock is now behind it. One that gives way is forgotten.
 
-The rest of saving is only tested: that the page reads the newest shelf, merges the right versions
-and stores the result, and which puzzle it reopens.
+The rest of saving is only tested: that the page reads the newest shelf, gives each deed its time
+and its junctions, merges the right versions and stores the result, and which puzzle it reopens.
 
 **Hints**
 
@@ -225,8 +249,8 @@ and stores the result, and which puzzle it reopens.
 - A wait's label is beside its junction's lines and clear of them, on generated trips and notes at
   four sizes. Where the row of beats would run together, it has just those under the even times.
 - After a spell with no room, one mark leaves the same notes as if there had always been room.
-  Unsaved notes are also compared with a model in which the last note written at a junction wins.
-  There only one tab has unsaved notes, and the other never erases a note or puts an old one back.
+  Unsaved notes are also compared with a model in which the last thing done at a junction wins, as
+  three tabs write, clear and erase while room comes and goes, and beside a tab that saves no times.
 - A junction that has the focus is the selected one, and a digit crosses out just when the keypad
   says so. Both are tried on generated presses. The message is in a status region, but no real
   screen reader has been tried.
@@ -246,8 +270,10 @@ Chromium where a page test can't.
 A Hard puzzle is made like a Normal one, from trips that give no light away. Then the spare trips
 are dropped, and if what's left breaks a rule, it starts again from a new solution.
 
-Normal's notes are saved as they were before there were levels. Hard's have a key of their own, so
+Normal's notes are saved where they were before there were levels. Hard's have a key of their own, so
 that a tab still running the older page can't mix them up, and a third key has the last level.
+Each puzzle is saved with the times of its notes, which an older page skips. An erased one stays on
+the shelf as just its name and that time.
 
 A district, a level and a number must keep giving the same puzzle, since links and saved notes depend on it.
 If a fingerprint in puzzle.tests changes, mend the generator and not the test.

@@ -135,12 +135,12 @@ fn load(slot: storage.slot<Shelf>, key: Str) -> Shelf {
 
 fn newest() -> Shelf {
   var shelf = stored()
-  @drafts.lay_on(edit shelf)
+  @drafts.lay_on(edit shelf, Clock.now().ms())
   shelf
 }
 
 // Takes in what other tabs have saved on this puzzle. A tab that was frozen isn't told of that, and
-// saving replaces all of a puzzle's notes, so whatever leads to a save has to begin with this.
+// a mark builds on the note that's showing, so whatever leads to a save has to begin with this.
 fn catch_up() {
   theirs = newest().notes(@id)
   if theirs != @notes { begin_from(theirs) }
@@ -151,10 +151,12 @@ fn begin_from(take kept: List<Note>) {
   @history.clear()
 }
 
-fn save() {
+// `written` has the junctions that the player has just done something at.
+fn save(written: [Size] = []) {
   var shelf = stored()
-  @drafts.put(shelf, @id, @notes)
-  @drafts.lay_on(edit shelf)
+  now = Clock.now().ms()
+  @drafts.put(shelf, @id, @notes, written, now)
+  @drafts.lay_on(edit shelf, now)
   store(@saved_normal, shelf.part_for(:normal))
   store(@saved_hard, shelf.part_for(:hard))
   @last_level.set(@id.level)
@@ -188,7 +190,7 @@ pub fn write(mark: Mark) {
 
   at = @junction
   @history.change(edit @notes, it => it[at].apply(mark))
-  notes_changed()
+  notes_changed([at])
   @hint = lasting
 }
 
@@ -196,29 +198,37 @@ pub fn show_solution() {
   catch_up()
   solution = @puzzle.solution
   @history.change(edit @notes, it => for at, start in solution { it[at].apply(:fill(start)) })
-  notes_changed()
+  notes_changed(all_junctions())
 }
 
 pub fn start_over() {
   catch_up()
   @history.change(edit @notes, it => it.fill(Note()))
   @aside.clear()
-  notes_changed()
+  notes_changed(all_junctions())
 }
 
 pub fn step_back() {
   catch_up()
-  if @history.undo(edit @notes) { notes_changed() }
+  before = @notes
+  if @history.undo(edit @notes) { notes_changed(changed_from(before)) }
 }
 
 pub fn step_forward() {
   catch_up()
-  if @history.redo(edit @notes) { notes_changed() }
+  before = @notes
+  if @history.redo(edit @notes) { notes_changed(changed_from(before)) }
 }
 
-fn notes_changed() {
+fn all_junctions() -> List<Size> { List.filled_by(@notes.size, at => at) }
+
+fn changed_from(before: [Note]) -> List<Size> {
+  all_junctions().filter(at => @notes[at] != before[at])
+}
+
+fn notes_changed(junctions: [Size]) {
   (@hint, @trial) = (none, none)
-  save()
+  save(written: junctions)
 }
 
 // Shows a hint, or follows the one that's showing.
@@ -227,7 +237,7 @@ pub fn advance_hint() {
   if @hint.take() is some(shown) {
     turn_to(shown)
     @history.change(edit @notes, it => shown.follow(edit it[shown.junction]))
-    notes_changed()
+    notes_changed([shown.junction])
   } else if find(@puzzle, @notes) is some(found) {
     turn_to(found)
     @hint = found

@@ -1,52 +1,129 @@
 // What this tab has done since its last save that worked. Other tabs may have saved since then, so
 // it's kept apart, to be laid on top of whatever the browser has.
 import ./note { Note }
-import ./shelf { PuzzleId, Shelf }
+import ./shelf { Entry, PuzzleId, Shelf, Time }
 
-// `base` is what the browser had for the puzzle when `notes` were written.
-type Draft { id: PuzzleId, base: List<Note>, notes: List<Note> }
-  claim @base.size == @notes.size == @id.district.junction_count()
+// A note that isn't saved yet. `base` is the saved one that it's known to be later than.
+data Edit { note: Note, time: Time, base: Entry }
+
+// There's a place in `edits` for each junction.
+type Draft { id: PuzzleId, edits: List<Edit?> }
+  claim @edits.size == @id.district.junction_count()
 
 // The puzzle that was used most recently is last.
 pub type Drafts { drafts: List<Draft> = [] }
 
 pub fn Drafts.new() -> Drafts { Drafts {} }
 
-pub fn Drafts.put(edit self, stored: Shelf, id: PuzzleId, take notes: List<Note>) {
+// Records that the puzzle is open, and what has just been written at `junctions`, if anything. A
+// note counts even if it's the one that was showing, since another tab may have an unsaved one.
+pub fn Drafts.put(
+  edit self,
+  stored: Shelf,
+  id: PuzzleId,
+  notes: [Note],
+  junctions: [Size],
+  now: Time,
+) {
   require notes.size == id.district.junction_count()
-  claim @drafts.last() is some(last) and last.id == id and last.notes == notes
-  claim every draft in old @drafts {
-    draft.id == id or draft.notes == draft.base or @drafts.has(draft)
+  claim @drafts.last() is some(last) and last.id == id and every at, note in notes {
+    if junctions.has(at) {
+      last.edits[at] is some(made) and made.note == note and made.time == now
+    }
   }
 
+  claim every draft in old @drafts { draft.id == id or draft.is_empty() or @drafts.has(draft) }
+
+  (saved, earlier) = (stored.entries(id), @edits_on(id))
+  edits = List.filled_by(notes.size, at => if junctions.has(at) {
+    some(Edit { note: notes[at], time: now, base: saved[at] })
+  } else {
+    earlier[at]
+  })
+
   // As on the shelf, puzzles that were only looked at don't pile up.
-  @drafts.retain(it => it.id != id and not (it.id.is_in_series_of(id) and it.notes == it.base))
-  @drafts.push(Draft { id, base: stored.notes(id), notes })
+  @drafts.retain(it => it.id != id and not (it.id.is_in_series_of(id) and it.is_empty()))
+  @drafts.push(Draft { id, edits })
 }
 
-pub fn Drafts.lay_on(self, edit shelf: Shelf) {
+fn Drafts.edits_on(self, id: PuzzleId) -> List<Edit?> {
+  claim result.size == id.district.junction_count()
+
+  draft = @drafts.first_where(it => it.id == id)
+    else return List.filled(id.district.junction_count(), none)
+  draft.edits
+}
+
+fn Draft.is_empty(self) -> Bool { @edits.all(it => it is none) }
+
+// This forgets the unsaved notes that give way, so that they can't come back.
+pub fn Drafts.lay_on(edit self, edit shelf: Shelf, now: Time) {
   // What's saved on any other puzzle stays.
   claim every id: PuzzleId, notes: List<Note> {
-    if (old shelf).has_written(id, notes) and @drafts.all(it => it.id != id) {
+    if (old shelf).has_written(id, notes) and (old @drafts).all(it => it.id != id) {
       shelf.has_written(id, notes)
     }
   }
 
-  for draft in @drafts { shelf.put(draft.id, draft.merged(shelf.notes(draft.id))) }
+  for edit draft in @drafts {
+    entries = draft.merge(shelf.entries(draft.id), now)
+    shelf.put(draft.id, entries.map(it => it.note), times: entries.map(it => it.time))
+  }
 }
 
-// Where both this tab and another have changed a junction, the other's note is the later one.
-fn Draft.merged(self, stored: [Note]) -> List<Note> {
-  require stored.size == @base.size
-  claim result.size == stored.size
+fn Draft.merge(edit self, stored: [Entry], now: Time) -> List<Entry> {
+  require stored.size == @edits.size
+  claim result.size == stored.size and @id == old @id
 
-  // A saved note only gives way to this tab's writing over that very note.
-  claim every at, note in stored {
-    result[at] == note or (note == @base[at] and note != @notes[at])
+  // Each junction has this tab's note, with its own time, or else the saved one and no edit is
+  // left.
+  claim every at, saved in stored {
+    match @edits[at] {
+      some(kept) => (old @edits)[at] is some(made)
+        and kept == Edit { ..made, base: saved }
+        and result[at] == Entry { note: made.note, time: made.time }
+      none => result[at] == saved
+    }
   }
 
-  // This tab's note only gives way to what another has saved since.
-  claim every at, note in @notes { result[at] == note or stored[at] != @base[at] }
+  // A note that this tab hasn't seen only gives way to one that's known to be later.
+  claim every at, saved in stored {
+    if (old @edits)[at] is some(made) and result[at] != saved {
+      if saved.time is some(time) {
+        saved == made.base or time < made.time
+      } else {
+        saved.note == made.base.note
+      }
+    }
+  }
 
-  List.filled_by(stored.size, at => if stored[at] == @base[at] { @notes[at] } else { stored[at] })
+  // This tab's note is kept if nothing was saved since, or only something earlier.
+  claim every at, saved in stored {
+    if (old @edits)[at] is some(made) {
+      if saved == made.base or (saved.time is some(time) and time < made.time <= now) {
+        result[at].note == made.note
+      }
+    }
+  }
+
+  @edits = List.filled_by(stored.size, at => match @edits[at] {
+    some(made) if made.is_later_than(stored[at], now) => some(Edit { ..made, base: stored[at] })
+    else => none
+  })
+
+  List.filled_by(stored.size, at => match @edits[at] {
+    some(kept) => Entry { note: kept.note, time: kept.time }
+    none => stored[at]
+  })
+}
+
+// Where there's no telling, it isn't.
+fn Edit.is_later_than(self, saved: Entry, now: Time) -> Bool {
+  match saved.time {
+    // A tab that runs an older page drops the times when it saves, even where it changes nothing.
+    none => saved.note == @base.note
+
+    // If this is still to come, the clock has been put back, and the times can't be compared.
+    some(time) => saved == @base or time < @time <= now
+  }
 }

@@ -14,13 +14,20 @@ pub data PuzzleId { district: District, number: PuzzleNumber, level: Level = :no
 
 pub const first_puzzle = PuzzleId { district: :market, number: 1 }
 
-data Folder { id: PuzzleId, notes: List<Note> }
+// Milliseconds, by the device's clock.
+pub type Time = Int
+
+// A junction's note, and when it was written or erased. Older pages didn't save that.
+pub data Entry { note: Note, time: Time? }
+
+// `times` has one for each junction, or one for them all, or is empty if none is known.
+data Folder { id: PuzzleId, notes: List<Note>, times: List<Time?> = [] }
 
 // The folder that was used most recently is last.
 pub type Shelf { folders: List<Folder> = [] }
 
 pub PuzzleId is Json { omits_defaults = true }
-Folder is Json
+Folder is Json { omits_defaults = true }
 pub Shelf is Json
 
 pub fn PuzzleId.parse(district: Str, number: Str, level: Str) -> PuzzleId? {
@@ -91,30 +98,62 @@ pub fn Shelf.notes(self, id: PuzzleId) -> List<Note> {
   List.filled(count, Note())
 }
 
-pub fn Shelf.put(edit self, id: PuzzleId, take notes: List<Note>) {
+pub fn Shelf.entries(self, id: PuzzleId) -> List<Entry> {
+  claim result.size == id.district.junction_count()
+  claim every at, entry in result {
+    entry.note == @notes(id)[at] and entry.time == @times(id)[at]
+  }
+
+  (notes, times) = (@notes(id), @times(id))
+  List.filled_by(notes.size, at => Entry { note: notes[at], time: times[at] })
+}
+
+fn Shelf.times(self, id: PuzzleId) -> List<Time?> {
+  count = id.district.junction_count()
+  times = @folders.first_where(folder => folder.id == id)?.times else []
+  if times.size == count { return times }
+  List.filled(count, if times is [shared] { shared } else { none })
+}
+
+pub fn Shelf.put(edit self, id: PuzzleId, take notes: List<Note>, take times: List<Time?> = []) {
   claim @latest() == id
   claim if notes.size == id.district.junction_count() { @notes(id) == notes }
+  claim if times.size == id.district.junction_count() { @times(id) == times }
 
-  // Notes on other puzzles are never lost, or made up.
+  // Notes on other puzzles are never lost, or made up. Nor is the time of an erasing.
   claim every folder in old @folders {
-    folder.id == id or is_blank(folder.notes) or @folders.has(folder)
+    folder.id == id or (is_blank(folder.notes) and folder.times.is_empty()) or @folders.has(folder)
   }
 
   claim every folder in @folders { folder.id == id or (old @folders).has(folder) }
 
   // Puzzles that were only looked at don't pile up, and one in another district or level stays.
   claim @folders.count(
-    it => it.id.district == id.district and it.id.level == id.level and is_blank(it.notes)
+    it => it.id.district == id.district and it.id.level == id.level and it.was_only_looked_at()
   ) <= 1
   claim every folder in old @folders {
     if folder.id.district != id.district or folder.id.level != id.level { @folders.has(folder) }
   }
 
   @folders.retain(
-    folder => folder.id != id and not (folder.id.is_in_series_of(id) and is_blank(folder.notes))
+    folder => folder.id != id
+      and not (folder.id.is_in_series_of(id) and folder.was_only_looked_at())
   )
-  @folders.push(Folder { id, notes })
+  @folders.push(Folder.packed(id, notes, times))
 }
+
+// Erasing leaves one time and no notes, so that it makes room.
+fn Folder.packed(id: PuzzleId, take notes: List<Note>, take times: List<Time?>) -> Folder {
+  if times.all(time => time is none) { return Folder { id, notes } }
+  Folder {
+    id,
+    notes: if is_blank(notes) { [] } else { notes },
+    times: if times.all(time => time == times[0]) { [times[0]] } else { times },
+  }
+}
+
+// An erased puzzle has to stay, or a tab with an earlier, unsaved note would put that back.
+fn Folder.was_only_looked_at(self) -> Bool { is_blank(@notes) and @times.is_empty() }
 
 fn is_blank(notes: [Note]) -> Bool {
   // Blank notes get thrown away, so a single mark anywhere has to count.

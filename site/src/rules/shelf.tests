@@ -84,3 +84,15 @@ test "saved notes are read back, unless they leave a junction no beat" {
   expect shelf.notes(first)[0].answer() == 2
   expect json.try_decode<Shelf>(saved.replace("[0,5]", "[0,1,2,3,4,5]")) is none
 }
+
+test "an erased puzzle keeps its time, in less room than any notes, while others are looked at" {
+  var shelf = Shelf()
+  shelf.put(first, begun())
+  with_notes = json.encode(shelf)
+  shelf.put(first, blank(), times: List.filled(4, some(1_800_000_000_000)))
+  expect json.encode(shelf).size < with_notes.size
+  for steps in 1..=3 { shelf.put(first.plus(steps), blank()) }
+  read_back = json.decode<Shelf>(json.encode(shelf))
+  expect read_back.entries(first) == List.filled(4, Entry { note: Note(), time: 1_800_000_000_000 })
+  expect read_back.folders.size == 2
+}
