@@ -243,6 +243,8 @@ and its junctions, merges the right versions and stores the result, and which pu
 - The page itself: its words and figures, chosen pixels of the map, the diagram and the traffic,
   dragging, a touch that turns into a scroll, the keys (held down too), undo, saving, two tabs at
   once, a tab that missed another's save, and a phone's layout.
+- After the browser resets its graphics, the map and the diagram redraw themselves. A script restarts
+  Chromium's graphics process, and compares each canvas with how it was.
 - Stray presses: a double press by mouse and by finger on each dialog's buttons, and over the
   controls beside the help, and a touch as a scroll ends. A script in test/ stops a real flick on a
   strip, in Chromium with an emulated touch screen. No real phone has been tried.

@@ -21,7 +21,7 @@ pub view Plot() {
   }
 
   task paint {
-    restart on @sheet.size, @subject, replay.shown_time
+    restart on @sheet.version, @subject, replay.shown_time
 
     pen = @sheet.fresh_pen(@sheet.width) else return
     diagram.draw(pen, @chart, @subject)

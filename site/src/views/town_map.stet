@@ -19,14 +19,14 @@ pub view TownMap() {
   live streets = surface()
 
   task paint_scenery {
-    restart on @scenery.size, game.id
+    restart on @scenery.version, game.id
 
     pen = @scenery.fresh_pen(plan.side) else return
     city.draw(pen, game.id.district, game.id.number)
   }
 
   task paint_streets {
-    restart on @streets.size,
+    restart on @streets.version,
       game.puzzle,
       game.options,
       game.junction,
