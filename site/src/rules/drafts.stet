@@ -28,7 +28,9 @@ pub fn Drafts.put(
   require notes.size == id.district.junction_count()
   claim @drafts.last() is some(last) and last.id == id and every at, note in notes {
     if junctions.has(at) {
-      last.edits[at] is some(made) and made.note == note and made.time == now
+      last.edits[at] == Edit { note, time: now, base: stored.entries(id)[at] }
+    } else {
+      last.edits[at] == (old self).edits_on(id)[at]
     }
   }
 
@@ -47,8 +49,6 @@ pub fn Drafts.put(
 }
 
 fn Drafts.edits_on(self, id: PuzzleId) -> List<Edit?> {
-  claim result.size == id.district.junction_count()
-
   draft = @drafts.first_where(it => it.id == id)
     else return List.filled(id.district.junction_count(), none)
   draft.edits
@@ -75,8 +75,7 @@ fn Draft.merge(edit self, stored: [Entry], now: Time) -> List<Entry> {
   require stored.size == @edits.size
   claim result.size == stored.size and @id == old @id
 
-  // Each junction has this tab's note, with its own time, or else the saved one and no edit is
-  // left.
+  // Each junction has this tab's note, with its own time, or else the saved one and no edit.
   claim every at, saved in stored {
     match @edits[at] {
       some(kept) => (old @edits)[at] is some(made)
