@@ -31,7 +31,7 @@ li { margin: 0 }
 .report[aria-pressed="true"] { background: var(--raised); border-color: var(--courier) }
 .report strong { color: var(--courier) }
 
-.report.aside { display: flex; padding-block: 0.15rem; font-size: 0.8rem }
+.report.aside { display: flex; justify-content: start; padding-block: 0.15rem; font-size: 0.8rem }
 .aside strong { color: var(--dim); font-weight: 400 }
 .aside .mark :global(svg) { width: 1em; height: 1em }
 

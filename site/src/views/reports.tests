@@ -199,7 +199,7 @@ test "a small report's mark is beside the name, and moves nothing as it comes an
   for index, name in couriers {
     mark = marks[index]
     expect is_inside(mark, reports[index]) and mark.width >= 14.0
-    expect 0.0 <= mark.x - name.x - name.width < 10.0
+    expect name.x - reports[index].x < 12.0 and 0.0 <= mark.x - name.x - name.width < 10.0
     expect name.y < mark.y + mark.height / 2.0 < name.y + name.height
   }
 
