@@ -1,5 +1,8 @@
 # Reviews
 
+The bugs below have since been fixed. So has the double tap, and the other questions are now among
+the limits in README.md.
+
 ## 2027-01-08, after "Set a report aside"
 
 Three bugs, all in what's saved. None was found in the puzzles, the hints or setting a report aside.
