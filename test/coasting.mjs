@@ -3,13 +3,7 @@
 import assert from "node:assert/strict";
 import { setTimeout as sleep } from "node:timers/promises";
 import { until, withTab } from "./lib/chromium.mjs";
-
-// Rosa's diagram runs from time 1 to 11. She rides three blocks, by D and then A.
-const blocksLeft = { A: 1, D: 2 };
-const place = (junction, time) => `(box => ({
-  x: box.left + 56 + (box.width - 70) * (${time} - 1) / 10,
-  y: box.top + 30 + (box.height - 78) * ${blocksLeft[junction]} / 3,
-}))(document.querySelector("#diagram").getBoundingClientRect())`;
+import { place } from "./lib/ruler.mjs";
 
 const shown = `[...document.querySelectorAll(".map button")].map(it => it.ariaDescription)
   .concat(document.querySelector(".keypad h2").textContent)`;

@@ -1,5 +1,6 @@
 import test_tabs { css, open_tab, wait }
 import ./helpers { note_at, show_solution }
+import ./ruler { Ruler, rosas_axes }
 
 with test_tabs
 
@@ -11,10 +12,8 @@ test "the page survives random play" {
 test "the first move that the page suggests is right" {
   tab = open_tab("/")
   expect tab.has_text(css("#advice"), "Rosa waited at A until time 4")
-
-  // The diagram runs from time 1 to 11, and A is two of Rosa's three blocks up.
-  box = tab.bounding_box(css("#diagram"))
-  tab.point_at(css("#diagram"), 56.0 + (box.width - 70.0) * 0.3, 30.0 + (box.height - 78.0) / 3.0)
+  (x, y) = Ruler(tab, rosas_axes).place(4.0, 2.0)
+  tab.point_at(css("#diagram"), x, y)
   tab.pointer_down()
   tab.pointer_up()
   expect note_at(tab, "A") == "Starts on 1" and not tab.has_text(css("#advice"), "Rosa")

@@ -1,9 +1,7 @@
 import test_tabs { BrowserTab, open_tab, wait }
-import ./helpers { fill, note_at }
+import ./helpers { fill, storage_key, note_at }
 
 with test_tabs
-
-const key = "couriers-red-lights"
 
 // Another tab has filled in 4 at B in the Market's first two puzzles, and moved on to the Old Town.
 const saved_elsewhere = """
@@ -17,7 +15,7 @@ const saved_elsewhere = """
 // A tab that's frozen, or in the back/forward cache, isn't told of another's saves.
 test "a mark keeps the notes that were saved while the tab wasn't listening" {
   tab = open_tab("/")
-  tab.store(:local, key, saved_elsewhere, is_heard: false)
+  tab.store(:local, storage_key, saved_elsewhere, is_heard: false)
   fill(tab, "A", 1)
   tab.reload()
   expect note_at(tab, "A") == "Starts on 1" and note_at(tab, "B") == "Starts on 4"
@@ -25,7 +23,7 @@ test "a mark keeps the notes that were saved while the tab wasn't listening" {
 
 test "opening a puzzle keeps the notes that were saved while the tab wasn't listening" {
   tab = open_tab("/")
-  tab.store(:local, key, saved_elsewhere, is_heard: false)
+  tab.store(:local, storage_key, saved_elsewhere, is_heard: false)
   tab.click("Next number")
   expect note_at(tab, "B") == "Starts on 4"
   tab.reload()
@@ -61,9 +59,9 @@ const moves_that_save: List<Move> = [
 fn outcome(move: Move, is_heard: Bool) -> (Text?, Text, List<Text?>) {
   tab = open_tab("/", browser: "{is_heard}")
   for pressed in ["1", "right", "2", "ctrl+z", "h"] { tab.press(pressed) }
-  tab.store(:local, key, saved_elsewhere, is_heard: is_heard)
+  tab.store(:local, storage_key, saved_elsewhere, is_heard: is_heard)
   make(tab, move)
-  (tab.stored(:local, key), tab.address(), ["A", "B", "D"].map(it => note_at(tab, it)))
+  (tab.stored(:local, storage_key), tab.address(), ["A", "B", "D"].map(it => note_at(tab, it)))
 }
 
 test "whatever the player does next, a tab that missed a save ends up like one that heard it" {
@@ -125,11 +123,11 @@ test "tabs share their notes on a Hard puzzle, and not with a tab on the Normal 
 test "a tab from before there were levels can neither see Hard's notes nor erase them" {
   tab = open_tab("/")
   fill(tab, "A", 1)
-  before = tab.stored(:local, key) else panic("a mark is saved")
+  before = tab.stored(:local, storage_key) else panic("a mark is saved")
   tab.click("Hard")
   fill(tab, "A", 2)
-  expect tab.stored(:local, key) == before and not before.contains("level")
-  tab.store(:local, key, saved_elsewhere)
+  expect tab.stored(:local, storage_key) == before and not before.contains("level")
+  tab.store(:local, storage_key, saved_elsewhere)
   tab.reload()
   expect note_at(tab, "A") == "Starts on 2" and note_at(tab, "B") == "Unknown"
 }
@@ -187,12 +185,12 @@ test "a tab that can't save still shows its own notes, and what another tab adds
   tab = open_tab("/")
   tab.set_storage_full(true)
   fill(tab, "A", 1)
-  tab.store(:local, key, saved_elsewhere)
+  tab.store(:local, storage_key, saved_elsewhere)
   expect note_at(tab, "A") == "Starts on 1" and note_at(tab, "B") == "Starts on 4"
   tab.click("Old Town")
   tab.click("Market")
   expect note_at(tab, "A") == "Starts on 1" and tab.is_visible(notice)
-  expect tab.stored(:local, key) == saved_elsewhere
+  expect tab.stored(:local, storage_key) == saved_elsewhere
 }
 
 fn top_row(tab: BrowserTab) -> List<Text> { ["A", "B", "C"].map(it => note_at(tab, it) else "") }
@@ -263,14 +261,15 @@ test "any way of blanking a junction beats an earlier note there, and loses to a
 
 test "damaged notes are set aside, and not written over, even after a failed save" {
   tab = open_tab("/")
-  tab.store(:local, key, "nonsense")
+  tab.store(:local, storage_key, "nonsense")
   tab.reload()
   tab.set_storage_full(each(false, true))
   fill(tab, "A", 1)
   tab.set_storage_full(false)
   fill(tab, "B", 4)
   tab.reload()
-  expect note_at(tab, "A") == "Starts on 1" and tab.stored(:local, "{key}.unread") == "nonsense"
+  expect note_at(tab, "A") == "Starts on 1"
+    and tab.stored(:local, "{storage_key}.unread") == "nonsense"
 }
 
 test "a save that's damaged while this tab has no room is set aside too" {
@@ -278,8 +277,9 @@ test "a save that's damaged while this tab has no room is set aside too" {
   tab.set_storage_full(true)
   fill(tab, "A", 1)
   tab.set_storage_full(false)
-  tab.store(:local, key, "nonsense", is_heard: each(true, false))
+  tab.store(:local, storage_key, "nonsense", is_heard: each(true, false))
   fill(tab, "B", 4)
   tab.reload()
-  expect note_at(tab, "A") == "Starts on 1" and tab.stored(:local, "{key}.unread") == "nonsense"
+  expect note_at(tab, "A") == "Starts on 1"
+    and tab.stored(:local, "{storage_key}.unread") == "nonsense"
 }

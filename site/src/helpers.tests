@@ -2,11 +2,32 @@
 //
 //     A 1    B 4    C 5
 //     D 0    E 3    F 4
-import test_tabs { BrowserTab, css, role }
+import test_tabs { BrowserTab, css, open_blank_tab, role }
+
+// Where players' browsers have Normal's notes. The tests spell it out, so that a change shows.
+pub const storage_key = "couriers-red-lights"
+
+// A touch screen has to be there before the page loads.
+pub fn open_on_screen(width: Int, height: Int, is_touch: Bool = false) -> BrowserTab {
+  tab = open_blank_tab()
+  if is_touch { tab.add_touch_screen() }
+  tab.resize(width, height)
+  tab.visit("/")
+  tab
+}
 
 pub fn fill(tab: BrowserTab, junction: Str, beat: Int) {
   tab.click("Junction {junction}")
   tab.click("Start on {beat}")
+}
+
+pub fn cross_out(tab: BrowserTab, junction: Str, beats: [Int]) {
+  tab.click("Junction {junction}")
+  cross_out_at_selected(tab, beats)
+}
+
+pub fn cross_out_at_selected(tab: BrowserTab, beats: [Int]) {
+  for beat in beats { tab.click("Cross out {beat}") }
 }
 
 pub fn pick(tab: BrowserTab, courier: Str) { tab.click(css(".report strong", text: courier)) }

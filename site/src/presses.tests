@@ -1,5 +1,6 @@
-import test_tabs { BoundingBox, BrowserTab, css, open_blank_tab, role, wait }
-import ./helpers { note_at }
+import test_tabs { BoundingBox, BrowserTab, css, role, wait }
+import ./helpers { storage_key, note_at, open_on_screen }
+import ./ruler { Ruler, rosas_axes }
 
 with test_tabs
 
@@ -27,17 +28,14 @@ fn press_at(tab: BrowserTab, place: Place, is_touch: Bool) {
 
 // There's something to clear, to undo and to redo, and F is selected.
 fn open_begun(width: Int, height: Int, is_touch: Bool) -> BrowserTab {
-  tab = open_blank_tab()
-  if is_touch { tab.add_touch_screen() }
-  tab.resize(width, height)
-  tab.visit("/")
+  tab = open_on_screen(width, height, is_touch: is_touch)
   for key in ["1", "down", "right", "right", "4", "2", "ctrl+z"] { tab.press(key) }
   tab
 }
 
 // This leaves out a tooltip, which any press puts away.
 fn state(tab: BrowserTab) -> (List<Text>, Text?) {
-  (tab.texts(css(".page > header, main, dialog")), tab.stored(:local, "couriers-red-lights"))
+  (tab.texts(css(".page > header, main, dialog")), tab.stored(:local, storage_key))
 }
 
 // The second half comes a moment later, and a finger's lands a little to one side.
@@ -57,10 +55,10 @@ test "a double press that closes a dialog does nothing to what's behind it" {
   tab.click("How to play")
   help = tab.bounding_box(css("dialog"))
   tab.press("escape")
-  diagram = tab.bounding_box(css("#diagram"))
-  strips = [1.0, 2.0].map(blocks => Place {
+  (diagram, ruler) = (tab.bounding_box(css("#diagram")), Ruler(tab, rosas_axes))
+  strips = [2.0, 1.0].map(distance => Place {
     x: diagram.x + diagram.width - 40.0,
-    y: diagram.y + 30.0 + (diagram.height - 78.0) * blocks / 3.0,
+    y: diagram.y + ruler.y(distance),
   })
 
   places = (tab.bounding_boxes(css("button:enabled")).map(middle) + strips).filter(
@@ -135,10 +133,10 @@ test "a touch that comes as a finger's scroll ends does nothing, wherever it lan
   is_slide = each(false, true)
   tab = open_begun(390, 1200, true)
   diagram = css("#diagram")
-  block = (tab.bounding_box(diagram).height - 78.0) / 3.0
+  ruler = Ruler(tab, rosas_axes)
   before = state(tab)
   for x in [20.0, 200.0] {
-    for y in [30.0 + block, 30.0 + 2.0 * block] {
+    for y in [ruler.y(2.0), ruler.y(1.0)] {
       tab.finger_down(diagram, 200.0, 100.0)
       tab.finger_move(diagram, 200.0, 50.0)
       tab.finger_up()
@@ -152,7 +150,7 @@ test "a touch that comes as a finger's scroll ends does nothing, wherever it lan
     }
   }
 
-  tab.finger_down(diagram, 200.0, 30.0 + 2.0 * block)
+  tab.finger_down(diagram, 200.0, ruler.y(1.0))
   tab.finger_up()
   expect note_at(tab, "D") != "Unknown"
 }
@@ -162,9 +160,9 @@ test "a slide is written, though something else scrolls the page under it" {
   tab = open_begun(390, 1200, true)
   diagram = css("#diagram")
   box = tab.bounding_box(diagram)
-  (beat, row) = ((box.width - 70.0) / 10.0, 30.0 + (box.height - 78.0) / 3.0)
-  tab.finger_down(diagram, 200.0, row)
-  tab.finger_move(diagram, 200.0 + 2.0 * beat, row)
+  ruler = Ruler(tab, rosas_axes)
+  tab.finger_down(diagram, 200.0, ruler.y(2.0))
+  tab.finger_move(diagram, 200.0 + 2.0 * ruler.beat_width(), ruler.y(2.0))
   tab.scroll_by(diagram, 0.0, 10.0)
   tab.finger_up()
   expect tab.bounding_box(diagram).y < box.y and note_at(tab, "A") == "Starts on 3"

@@ -1,5 +1,5 @@
 import test_tabs { BrowserTab, css, open_tab }
-import ../helpers { fill, note_at }
+import ../helpers { cross_out, cross_out_at_selected, fill, note_at }
 
 with test_tabs
 
@@ -67,8 +67,7 @@ test "a hint that leaves several beats names the others, and crosses them out" {
 
 test "a hint names only the beats that are still open" {
   tab = open_tab(with_a_green)
-  tab.click("Junction D")
-  for beat in [0, 1] { tab.click("Cross out {beat}") }
+  cross_out(tab, "D", [0, 1])
   tab.click("Hint")
   expect advice(tab) == "{umas_green} So D can’t start on 2."
   tab.click("Cross it out")
@@ -78,8 +77,7 @@ test "a hint names only the beats that are still open" {
 // Uma would have met that green with 4 or 5 too.
 test "a hint that leaves one beat doesn't credit its trip with the player's crossings-out" {
   tab = open_tab(with_a_green)
-  tab.click("Junction D")
-  for beat in [0, 4, 5] { tab.click("Cross out {beat}") }
+  cross_out(tab, "D", [0, 4, 5])
   tab.click("Hint")
   expect advice(tab) == "{umas_green} So D can’t start on 1 or 2, which leaves 3."
   tab.click("Fill in 3")
@@ -89,7 +87,7 @@ test "a hint that leaves one beat doesn't credit its trip with the player's cros
 test "a hint goes once it's been followed by hand, or when another beat is crossed out" {
   tab = open_tab(with_a_green)
   tab.click("Hint")
-  for beat in [2, 0] { tab.click("Cross out {beat}") }
+  cross_out_at_selected(tab, [2, 0])
   expect tab.is_visible("Cross them out")
   tab.click("Cross out 1")
   expect tab.is_visible("Hint")

@@ -1,6 +1,7 @@
 import test_tabs { css, open_blank_tab, open_tab, wait }
 import ../draw/colors
 import ../helpers { color_at, fill, map_color, note_at, show_solution }
+import ../ruler { Ruler, rosas_axes }
 
 with test_tabs
 
@@ -45,8 +46,7 @@ test "the lights, the diagram and the count of deliveries keep the same time" {
 
   // Rosa is waiting at A, two of her three blocks up, since east–west has the green until 4.
   expect map_color(tab, 145.0, 211.0) == colors.green
-  box = tab.bounding_box(css("#diagram"))
-  (x, y) = (56.0 + (box.width - 70.0) * 0.25, 30.0 + (box.height - 78.0) / 3.0)
+  (x, y) = Ruler(tab, rosas_axes).place(3.5, 2.0)
   expect color_at(tab, "#diagram", x, y) == colors.ink
   tab.type("Time", "5")
   expect tab.texts(css("#clock")) == ["Time 5 · 2 of 6 delivered"]

@@ -1,6 +1,6 @@
 import test_tabs { open_tab }
 import ../draw/colors
-import ../helpers { fill, map_color, note_at }
+import ../helpers { cross_out_at_selected, fill, map_color, note_at }
 
 with test_tabs
 
@@ -16,9 +16,9 @@ test "a beat is filled in at the selected junction, and a second press takes it 
 
 test "all but one beat can be crossed out, and Clear brings them back" {
   tab = open_tab("/")
-  for beat in [0, 1, 3] { tab.click("Cross out {beat}") }
+  cross_out_at_selected(tab, [0, 1, 3])
   expect note_at(tab, "A") == "Starts on 2, 4 or 5"
-  for beat in [2, 5] { tab.click("Cross out {beat}") }
+  cross_out_at_selected(tab, [2, 5])
   expect note_at(tab, "A") == "Starts on 4" and tab.is_disabled("Cross out 4")
   tab.click("Clear")
   expect note_at(tab, "A") == "Unknown" and tab.is_disabled("Clear")

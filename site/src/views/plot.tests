@@ -1,12 +1,14 @@
-import test_tabs { BrowserTab, css, open_blank_tab, open_tab, wait }
-import ../helpers { color_at, fill, note_at, pick }
+import test_tabs { BrowserTab, css, open_tab, wait }
+import ../helpers { color_at, fill, note_at, open_on_screen, pick }
+import ../ruler { Axes, Ruler, rosas_axes }
 
 with test_tabs
 
-// Uma rides four blocks, by E, B and C, from time 0 to 6. The diagram goes on to 14.
+// Uma rides four blocks, by E, B and C, from time 0 to 6.
+const umas_axes = Axes { first_time: 0.0, last_time: 14.0, blocks: 4.0 }
+
 fn place(tab: BrowserTab, time: F64, distance: F64) -> (F64, F64) {
-  box = tab.bounding_box(css("#diagram"))
-  (56.0 + (box.width - 70.0) * time / 14.0, 30.0 + (box.height - 78.0) * (4.0 - distance) / 4.0)
+  Ruler(tab, umas_axes).place(time, distance)
 }
 
 fn color(tab: BrowserTab, time: F64, distance: F64) -> Text {
@@ -64,14 +66,14 @@ test "a strip has the colors of the street that the courier comes in by" {
   expect color_at(tab, "#diagram", x, y + 14.0) == colors.amber
 }
 
-// Rosa waits at A from 3 to 4, two of her three blocks up. The diagram runs from time 1 to 11.
+// Rosa waits at A from 3 to 4, two of her three blocks up.
 test "a wait's label is just over the wait" {
   tab = open_tab("/")
-  box = tab.bounding_box(css("#diagram"))
-  (x, y) = (56.0 + (box.width - 70.0) * 0.25, 30.0 + (box.height - 78.0) / 3.0)
+  ruler = Ruler(tab, rosas_axes)
+  (x, y) = ruler.place(3.5, 2.0)
   expect color_at(tab, "#diagram", x, y) == colors.courier(0)
   expect color_at(tab, "#diagram", x, y - 23.5) == colors.complaint
-  expect color_at(tab, "#diagram", box.width - 38.0, y - 23.5) != colors.complaint
+  expect color_at(tab, "#diagram", ruler.width - 38.0, y - 23.5) != colors.complaint
 }
 
 fn point(tab: BrowserTab, time: F64, distance: F64) {
@@ -125,10 +127,7 @@ test "a press on a label, a press between strips and a touch that's cut off writ
 
 // On a phone, the diagram lies between the map and the keypad.
 test "scrolling past the diagram to the keypad leaves the junction selected" {
-  tab = open_blank_tab()
-  tab.add_touch_screen()
-  tab.resize(360, 740)
-  tab.visit("/")
+  tab = open_on_screen(360, 740, is_touch: true)
   pick(tab, "Uma")
   tab.tap("Junction F")
   (x, y) = place(tab, 4.0, 3.0)
@@ -162,10 +161,7 @@ test "a touch that's cut off leaves the page as it was, wherever it began" {
 }
 
 test "the second half of a double tap on “Erase my notes” fills nothing in" {
-  tab = open_blank_tab()
-  tab.add_touch_screen()
-  tab.resize(820, 1100)
-  tab.visit("/")
+  tab = open_on_screen(820, 1100, is_touch: true)
   fill(tab, "A", 1)
   tab.tap("Start over")
   (button, diagram) = (tab.bounding_box("Erase my notes"), tab.bounding_box(css("#diagram")))
@@ -202,16 +198,15 @@ test "resting the pointer on a beat tries it in the diagram" {
 }
 
 // Rosa rides six blocks from time 7 to 24, and so waits 11 beats. She spends 3 at K and 2 at L, and
-// at least one each at N and P. The diagram goes on to 29.
+// at least one each at N and P.
 test "a trip past five lights has its times worked out, drawn and judged" {
   tab = open_tab("/?district=downtown&puzzle=999999")
   expect description(tab)
     == "Reaches N at 8, J from 10 to 12, K from 13 to 15, L from 17 to 19, P from 20 to 22."
-  box = tab.bounding_box(css("#diagram"))
-  (beat, block) = ((box.width - 70.0) / 22.0, (box.height - 78.0) / 6.0)
 
   // The earliest ride is halfway from L to P at 19.5.
-  expect color_at(tab, "#diagram", 56.0 + 12.5 * beat, 30.0 + 1.5 * block) == colors.courier(0)
+  (x, y) = Ruler(tab, Axes { first_time: 7.0, last_time: 29.0, blocks: 6.0 }).place(19.5, 4.5)
+  expect color_at(tab, "#diagram", x, y) == colors.courier(0)
 
   // She now waits 3 at N and none at J, which leaves 3 for P.
   fill(tab, "N", 2)
@@ -227,12 +222,11 @@ test "a trip past five lights has its times worked out, drawn and judged" {
   expect tab.texts(css(".verdict")) == ["Your timings explain Rosa’s trip."]
 }
 
-// Whether anything is written in the row of beats at `time`. Rosa's diagram runs from 8 to 30.
+// Whether anything is written in the row of beats at `time`, on Rosa's trip in Downtown 7.
 fn shows_beat(tab: BrowserTab, time: F64) -> Bool {
-  box = tab.bounding_box(css("#diagram"))
-  x = 56.0 + (box.width - 70.0) * (time - 8.0) / 22.0
+  ruler = Ruler(tab, Axes { first_time: 8.0, last_time: 30.0, blocks: 6.0 })
   any down in -4..=4 {
-    color_at(tab, "#diagram", x, box.height - 10.0 + F64(down)) != "#000000"
+    color_at(tab, "#diagram", ruler.x(time), ruler.height - 10.0 + F64(down)) != "#000000"
   }
 }
 

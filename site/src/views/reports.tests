@@ -1,6 +1,9 @@
 import random
-import test_tabs { BoundingBox, BrowserTab, css, open_blank_tab, open_tab, wait }
-import ../helpers { fill, map_color, names_aside, pick, set_aside, show_solution, start_over }
+import test_tabs { BoundingBox, BrowserTab, css, open_tab, wait }
+import ../helpers {
+  cross_out, fill, map_color, names_aside, open_on_screen, pick, set_aside, show_solution,
+  start_over,
+}
 import ../rules/puzzle { Puzzle }
 import ../rules/town { District }
 
@@ -46,11 +49,6 @@ fn mark_of(tab: BrowserTab, courier: Str) -> Text? {
   index = try tab.texts(css(".report strong")).find(courier)
   mark = css("#report-{index} [role=img].mark")
   if tab.is_visible(mark) { tab.attribute(mark, "aria-label") } else { none }
-}
-
-fn cross_out(tab: BrowserTab, junction: Str, beats: [Int]) {
-  tab.click("Junction {junction}")
-  for beat in beats { tab.click("Cross out {beat}") }
 }
 
 test "a report has more to tell until all that it rules out is crossed out" {
@@ -236,10 +234,7 @@ test "a report that's set aside takes half the room or less, in the list and in 
 test "every report can be picked and brought back by mouse, touch or keyboard" {
   set_time_limit(2m)
   way = each("mouse", "touch", "keyboard")
-  tab = open_blank_tab()
-  if way == "touch" { tab.add_touch_screen() }
-  tab.visit("/")
-  tab.resize(if way == "touch" { 390 } else { 1280 }, 800)
+  tab = open_on_screen(if way == "touch" { 390 } else { 1280 }, 800, is_touch: way == "touch")
   set_all_aside(tab)
   tab.focus("How to play")
   for index in 0..6 {

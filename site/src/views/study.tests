@@ -1,6 +1,6 @@
 import random
 import test_tabs { BrowserTab, css, open_tab, role }
-import ../helpers { fill, map_color, names_aside, note_at, pick, set_aside, start_over }
+import ../helpers { cross_out, fill, map_color, names_aside, note_at, pick, set_aside, start_over }
 
 with test_tabs
 
@@ -42,8 +42,7 @@ test "a screen reader is told that a report is set aside" {
 test "Undo and Redo pass a setting aside by" {
   tab = open_tab("/")
   fill(tab, "A", 1)
-  tab.click("Junction D")
-  for beat in 3..=5 { tab.click("Cross out {beat}") }
+  cross_out(tab, "D", [3, 4, 5])
   fill(tab, "D", 0)
   set_aside(tab, "Rosa")
   tab.click("Undo")

@@ -1,6 +1,6 @@
 import random
 import test_tabs { BrowserTab, css, open_tab, role }
-import ../helpers { fill, note_at, pick, show_solution, start_over }
+import ../helpers { fill, storage_key, note_at, pick, show_solution, start_over }
 import ../rules/level { Level }
 import ../rules/shelf { PuzzleId, first_puzzle }
 import ../rules/town { District }
@@ -186,7 +186,7 @@ const saved_before_levels =
 
 test "notes from before there were levels are Normal's, and so is a link with an unknown level" {
   tab = open_tab("/")
-  tab.store(:local, "couriers-red-lights", saved_before_levels)
+  tab.store(:local, storage_key, saved_before_levels)
   tab.visit("/?district=downtown&puzzle=7&level=fiendish")
   expect tab.address() == "/?district=downtown&puzzle=7" and tab.count(css(".report")) == 15
   expect chosen(tab) == "Downtown, Normal, No. 7" and note_at(tab, "B") == "Starts on 3"
@@ -272,12 +272,12 @@ test "starting over asks first, and only erases the notes on a yes" {
 test "declining to start over leaves the hint, Undo and Redo as they were" {
   tab = open_tab("/")
   for key in ["1", "right", "4", "ctrl+z", "h"] { tab.press(key) }
-  before = (tab.texts(css("main")), tab.stored(:local, "couriers-red-lights"))
+  before = (tab.texts(css("main")), tab.stored(:local, storage_key))
   tab.click("Start over")
   tab.press("3")
   if each(true, false) { tab.click("Keep them") } else { tab.press("escape") }
   expect not tab.is_visible("Start over?") and tab.count(css(".hinting")) == 1
-  expect (tab.texts(css("main")), tab.stored(:local, "couriers-red-lights")) == before
+  expect (tab.texts(css("main")), tab.stored(:local, storage_key)) == before
   tab.click("Redo")
   expect note_at(tab, "B") == "Starts on 4"
   tab.press("ctrl+z")
@@ -305,7 +305,7 @@ test "two tabs on one puzzle share their notes, and neither can undo the other's
 
 test "play goes on when the storage is damaged or full" {
   tab = open_tab("/")
-  tab.store(:local, "couriers-red-lights", "nonsense")
+  tab.store(:local, storage_key, "nonsense")
   tab.reload()
   tab.set_storage_full(true)
   fill(tab, "A", 1)

@@ -1,5 +1,6 @@
 import test_tabs { BrowserTab, css, open_tab }
 import ../helpers { note_at }
+import ../ruler { Ruler, rosas_axes }
 
 with test_tabs
 
@@ -73,7 +74,7 @@ test "sliding a strip with a finger takes the focus along, and doesn't scroll ba
 
   // Otherwise the test's own finger would scroll the diagram into view.
   expect box.y >= 0.0 and box.y + box.height <= 500.0
-  row = 30.0 + (box.height - 78.0) / 3.0
+  row = Ruler(tab, rosas_axes).y(2.0)
   tab.finger_down(css("#diagram"), 100.0, row)
   tab.finger_move(css("#diagram"), 180.0, row)
   tab.finger_up()
