@@ -49,6 +49,11 @@ pub fn start_over(tab: BrowserTab) {
   tab.click("Erase my notes")
 }
 
+// The district, level and number that the top bar shows.
+pub fn chosen(tab: BrowserTab) -> Text {
+  tab.texts(css(".segmented [aria-pressed=true], #number")).join(", ")
+}
+
 pub fn note_at(tab: BrowserTab, junction: Str) -> Text? {
   tab.attribute(css("[aria-label='Junction {junction}']"), "aria-description")
 }

@@ -68,3 +68,10 @@ test "the traffic waits to be started if the player prefers less motion" {
   show_solution(tab)
   expect tab.is_visible("Run the traffic")
 }
+
+test "a solved puzzle leads on to the next" {
+  tab = open_tab("/")
+  show_solution(tab)
+  tab.click("Next puzzle")
+  expect tab.is_visible("No. 2") and tab.is_visible("Hint") and note_at(tab, "A") == "Unknown"
+}

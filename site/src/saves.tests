@@ -1,7 +1,69 @@
-import test_tabs { BrowserTab, open_tab, wait }
-import ./helpers { fill, storage_key, note_at }
+// What the browser keeps: over a reload, between tabs, with no room, and from older pages.
+import test_tabs { BrowserTab, css, open_tab, role, wait }
+import ./helpers { chosen, fill, note_at, pick, show_solution, start_over, storage_key }
 
 with test_tabs
+
+test "each puzzle keeps its own notes, and the page reopens where it was left" {
+  tab = open_tab("/")
+  fill(tab, "F", 2)
+  pick(tab, "Zeke")
+  tab.click("Old Town")
+  expect tab.count(css(".map button")) == 4 and tab.is_disabled("Undo")
+  tab.click("Next number")
+  fill(tab, "A", 5)
+  later = open_tab("/")
+  expect later.address() == "/?district=village&puzzle=2" and note_at(later, "A") == "Starts on 5"
+  later.click("Market")
+  expect note_at(later, "F") == "Starts on 2" and note_at(later, "A") == "Unknown"
+}
+
+test "the notes on 150 puzzles are all there after a reload" {
+  set_time_limit(3m)
+  tab = open_tab("/?district=village&puzzle=1")
+  for _ in 1..=150 {
+    tab.press("1")
+    tab.click(role(:button, "Next number"))
+  }
+
+  tab.reload()
+  expect tab.is_visible("No. 151") and note_at(tab, "A") == "Unknown"
+  for number in [1, 50, 150] {
+    tab.visit("/?district=village&puzzle={number}")
+    expect note_at(tab, "A") == "Starts on 1"
+  }
+}
+
+test "Normal and Hard each have their own notes, and only Normal has the opening advice" {
+  tab = open_tab("/")
+  expect tab.has_text(css("#advice"), "Rosa")
+  fill(tab, "A", 1)
+  tab.click("Hard")
+  expect tab.address() == "/?district=market&puzzle=1&level=hard"
+  expect ["A", "B", "C", "D", "E", "F"].all(junction => note_at(tab, junction) == "Unknown")
+  expect tab.is_disabled("Undo") and not tab.has_text(css("#advice"), "Rosa")
+  fill(tab, "A", 2)
+  tab.reload()
+  tab.click("Normal")
+  expect tab.address() == "/?district=market&puzzle=1" and note_at(tab, "A") == "Starts on 1"
+  tab.click("Hard")
+  expect note_at(tab, "A") == "Starts on 2"
+  start_over(tab)
+  expect note_at(tab, "A") == "Unknown"
+  tab.click("Normal")
+  expect note_at(tab, "A") == "Starts on 1"
+}
+
+test "two tabs on one puzzle share their notes, and neither can undo the other's" {
+  (left, right) = (open_tab("/"), open_tab("/"))
+  fill(left, "A", 1)
+  fill(right, "B", 4)
+  expect note_at(left, "B") == "Starts on 4" and note_at(right, "A") == "Starts on 1"
+  expect left.is_disabled("Undo")
+  left.click("Midtown")
+  fill(left, "A", 3)
+  expect note_at(right, "A") == "Starts on 1" and right.is_enabled("Undo")
+}
 
 // Another tab has filled in 4 at B in the Market's first two puzzles, and moved on to the Old Town.
 const saved_elsewhere = """
@@ -36,8 +98,8 @@ fn make(tab: BrowserTab, move: Move) {
   match move {
     :press(pressed) => tab.press(pressed)
     :click(label) => tab.click(label)
-    :give_up => helpers.show_solution(tab)
-    :start_over => helpers.start_over(tab)
+    :give_up => show_solution(tab)
+    :start_over => start_over(tab)
   }
 }
 
@@ -227,7 +289,7 @@ test "an unsaved note doesn't come back after another tab has replaced it and er
   second = open_tab("/?district=market&puzzle=1")
   fill(second, "A", 2)
   expect note_at(first, "A") == "Starts on 2"
-  helpers.start_over(second)
+  start_over(second)
   expect note_at(first, "A") == "Unknown" and note_at(second, "A") == "Unknown"
   fill(first, "B", 4)
   expect_everywhere([first, second], ["Unknown", "Starts on 4", "Unknown"])
@@ -282,4 +344,35 @@ test "a save that's damaged while this tab has no room is set aside too" {
   tab.reload()
   expect note_at(tab, "A") == "Starts on 1"
     and tab.stored(:local, "{storage_key}.unread") == "nonsense"
+}
+
+test "play goes on when the storage is damaged or full" {
+  tab = open_tab("/")
+  tab.store(:local, storage_key, "nonsense")
+  tab.reload()
+  tab.set_storage_full(true)
+  fill(tab, "A", 1)
+  fill(tab, "B", 4)
+  expect note_at(tab, "A") == "Starts on 1" and note_at(tab, "B") == "Starts on 4"
+}
+
+// This is just as the page wrote it before there were levels.
+const saved_before_levels =
+  `{"folders":[{"id":{"district":"market","number":1},"notes":[{"filled":1,"crossed_out":[]}`
+    + `,{"crossed_out":[]}`.repeat(5)
+    + `]},{"id":{"district":"downtown","number":7},"notes":[{"crossed_out":[]},{"filled":3,"crossed_out":[]}`
+    + `,{"crossed_out":[]}`.repeat(14)
+    + `]}]}`
+
+test "notes from before there were levels are Normal's, and so is a link with an unknown level" {
+  tab = open_tab("/")
+  tab.store(:local, storage_key, saved_before_levels)
+  tab.visit("/?district=downtown&puzzle=7&level=fiendish")
+  expect tab.address() == "/?district=downtown&puzzle=7" and tab.count(css(".report")) == 15
+  expect chosen(tab) == "Downtown, Normal, No. 7" and note_at(tab, "B") == "Starts on 3"
+  tab.visit("/?district=downtown&puzzle=7&level=hard")
+  expect tab.count(css(".map [aria-description=Unknown]")) == 16
+  fill(tab, "B", 5)
+  tab.visit("/?district=market&puzzle=1")
+  expect note_at(tab, "A") == "Starts on 1"
 }
