@@ -32,12 +32,17 @@ pub fn cross_out_at_selected(tab: BrowserTab, beats: [Int]) {
 
 pub fn pick(tab: BrowserTab, courier: Str) { tab.click(css(".report strong", text: courier)) }
 
-pub fn set_aside(tab: BrowserTab, courier: Str) {
-  pick(tab, courier)
-  tab.click("Set aside")
+pub fn mark_of(tab: BrowserTab, courier: Str) -> Text? {
+  index = try tab.texts(css(".report strong")).find(courier)
+  mark = css("#report-{index} [role=img].mark")
+  if tab.is_visible(mark) { tab.attribute(mark, "aria-label") } else { none }
 }
 
-pub fn names_aside(tab: BrowserTab) -> List<Text> { tab.texts(css(".report.aside")) }
+pub fn hold(tab: BrowserTab, key: Str, repeats: Int) {
+  tab.key_down(key)
+  for _ in 0..repeats { tab.key_repeat(key) }
+  tab.key_up(key)
+}
 
 pub fn show_solution(tab: BrowserTab) {
   tab.click("Show the solution")

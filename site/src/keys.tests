@@ -1,5 +1,5 @@
 import test_tabs { BrowserTab, css, open_tab, role, wait }
-import ./helpers { fill, names_aside, note_at, pick, set_aside, show_solution }
+import ./helpers { hold, note_at, show_solution }
 
 with test_tabs
 
@@ -12,37 +12,6 @@ test "the keys move, fill in, cross out and undo" {
   expect note_at(tab, "E") == "Unknown"
   tab.press("ctrl+z")
   expect note_at(tab, "E") == "Starts on 1, 2, 3 or 4"
-}
-
-fn selected_after(tab: BrowserTab, keys: [Str]) -> List<Text> {
-  var selected = List<Text>()
-  for key in keys {
-    tab.press(key)
-    selected += tab.texts(css(".report[aria-pressed=true] strong"))
-  }
-
-  selected
-}
-
-test "n and p skip the reports that are set aside, and the tally doesn't" {
-  tab = open_tab("/")
-  for (junction, beat) in [("A", 1), ("B", 4), ("D", 0), ("E", 3)] { fill(tab, junction, beat) }
-  for courier in ["Theo", "Zeke"] { set_aside(tab, courier) }
-  pick(tab, "Rosa")
-  expect selected_after(tab, ["n", "p", "p", "n"]) == ["Uma", "Rosa", "Yara", "Rosa"]
-  pick(tab, "Theo")
-  expect selected_after(tab, ["n"]) == ["Uma"]
-  expect tab.texts(css("#tally")) == ["3 of 6 explained"]
-}
-
-test "n and p go to the last whole report, and stay there" {
-  tab = open_tab("/")
-  for _ in 0..5 {
-    for key in ["s", "n"] { tab.press(key) }
-  }
-
-  pick(tab, "Uma")
-  expect selected_after(tab, ["p", "p", "n"]) == ["Zeke", "Zeke", "Zeke"]
 }
 
 test "hints alone finish a puzzle, and more presses do no harm" {
@@ -65,12 +34,6 @@ test "the keys do nothing behind the help" {
   tab.press("3")
   tab.click("Got it")
   expect note_at(tab, "A") == "Unknown"
-}
-
-fn hold(tab: BrowserTab, key: Str, repeats: Int) {
-  tab.key_down(key)
-  for _ in 0..repeats { tab.key_repeat(key) }
-  tab.key_up(key)
 }
 
 test "a beat that's held a moment too long is crossed out, and not filled in" {
@@ -111,30 +74,6 @@ test "the keys that move and undo go on while they're held" {
   hold(tab, "z", 1)
   tab.key_up("ctrl")
   expect note_at(tab, "A") == "Unknown" and note_at(tab, "C") == "Unknown"
-}
-
-test "a held s is one press" {
-  tab = open_tab("/")
-  repeats = each(1, 2)
-  hold(tab, "s", repeats)
-  expect names_aside(tab) == ["Rosa"]
-  hold(tab, "s", repeats)
-  expect names_aside(tab).is_empty()
-}
-
-test "s leaves a hint showing, and ends the wait after x" {
-  tab = open_tab("/")
-  fill(tab, "A", 1)
-  fill(tab, "D", 0)
-  tab.click("Hint")
-  advice = tab.texts(css(".hinting #advice"))
-  pick(tab, "Rosa")
-  tab.press("s")
-  expect names_aside(tab) == ["Rosa"]
-  expect advice.size == 1 and tab.texts(css(".hinting #advice")) == advice
-  tab.click("Junction F")
-  for key in ["x", "s", "4"] { tab.press(key) }
-  expect names_aside(tab).is_empty() and note_at(tab, "F") == "Starts on 4"
 }
 
 fn says_crossing(tab: BrowserTab) -> Bool {

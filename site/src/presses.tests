@@ -1,5 +1,5 @@
 import test_tabs { BoundingBox, BrowserTab, css, role, wait }
-import ./helpers { storage_key, note_at, open_on_screen }
+import ./helpers { fill, note_at, open_on_screen, storage_key }
 import ./ruler { Ruler, rosas_axes }
 
 with test_tabs
@@ -96,6 +96,24 @@ test "a double press on any dialog's button is one press" {
     wait(1s)
     if answer is "Erase my notes" | "Show it" { tab.press("ctrl+z") }
   }
+}
+
+test "the second half of a double tap on “Erase my notes” fills nothing in" {
+  tab = open_on_screen(820, 1100, is_touch: true)
+  fill(tab, "A", 1)
+  tab.tap("Start over")
+  (button, diagram) = (tab.bounding_box("Erase my notes"), tab.bounding_box(css("#diagram")))
+  tab.tap("Erase my notes")
+  wait(150ms)
+  tab.finger_down(
+    css("#diagram"),
+    button.x + button.width / 2.0 - diagram.x,
+    button.y + button.height / 2.0 - diagram.y,
+  )
+  tab.finger_up()
+  expect tab.count(css(".map [aria-description=Unknown]")) == 6
+  tab.tap("Undo")
+  expect note_at(tab, "A") == "Starts on 1"
 }
 
 // In a window of this height, the notice is over D's strip.

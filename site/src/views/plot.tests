@@ -1,4 +1,4 @@
-import test_tabs { BrowserTab, css, open_tab, wait }
+import test_tabs { BrowserTab, css, open_tab }
 import ../helpers { color_at, fill, note_at, open_on_screen, pick }
 import ../ruler { Axes, Ruler, rosas_axes }
 
@@ -158,24 +158,6 @@ test "a touch that's cut off leaves the page as it was, wherever it began" {
       expect tab.screen() == before
     }
   }
-}
-
-test "the second half of a double tap on “Erase my notes” fills nothing in" {
-  tab = open_on_screen(820, 1100, is_touch: true)
-  fill(tab, "A", 1)
-  tab.tap("Start over")
-  (button, diagram) = (tab.bounding_box("Erase my notes"), tab.bounding_box(css("#diagram")))
-  tab.tap("Erase my notes")
-  wait(150ms)
-  tab.finger_down(
-    css("#diagram"),
-    button.x + button.width / 2.0 - diagram.x,
-    button.y + button.height / 2.0 - diagram.y,
-  )
-  tab.finger_up()
-  expect tab.count(css(".map [aria-description=Unknown]")) == 6
-  tab.tap("Undo")
-  expect note_at(tab, "A") == "Starts on 1"
 }
 
 test "a key that selects something else ends a slide, and nothing is written" {
