@@ -255,6 +255,24 @@ test "a tab that can't save still shows its own notes, and what another tab adds
   expect tab.stored(:local, storage_key) == saved_elsewhere
 }
 
+test "a dismissed notice stays away for that spell with no room, and comes back for the next" {
+  tab = open_tab("/")
+  tab.set_storage_full(true)
+  fill(tab, "A", 1)
+  tab.click("Dismiss")
+  wait(1s)
+  fill(tab, "B", 4)
+  expect not tab.is_visible(notice)
+  tab.set_storage_full(false)
+  fill(tab, "C", 5)
+  tab.set_storage_full(true)
+  fill(tab, "D", 0)
+  expect tab.is_visible(notice)
+  tab.reload()
+  expect top_row(tab) == ["Starts on 1", "Starts on 4", "Starts on 5"]
+  expect note_at(tab, "D") == "Unknown"
+}
+
 fn top_row(tab: BrowserTab) -> List<Text> { ["A", "B", "C"].map(it => note_at(tab, it) else "") }
 
 fn expect_everywhere(tabs: [BrowserTab], expected: List<Text>) {
@@ -293,6 +311,29 @@ test "an unsaved note doesn't come back after another tab has replaced it and er
   expect note_at(first, "A") == "Unknown" and note_at(second, "A") == "Unknown"
   fill(first, "B", 4)
   expect_everywhere([first, second], ["Unknown", "Starts on 4", "Unknown"])
+}
+
+test "showing the solution counts at every junction, even one that it leaves as it was" {
+  set_time_limit(2m)
+  (first, second) = (open_tab("/"), open_tab("/"))
+  first.set_reduced_motion(true)
+  second.set_reduced_motion(true)
+  fill(first, "A", 1)
+  set_all_full([first, second], true)
+  wait(1s)
+  fill(second, "A", 2)
+  wait(1s)
+  show_solution(first)
+  wait(1s)
+  set_all_full([first, second], false)
+  fill(second, "F", 2)
+  wait(1s)
+  for label in ["Next number", "Previous number"] { first.click(role(:button, label)) }
+  expect_everywhere([first, second], ["Starts on 1", "Starts on 4", "Starts on 5"])
+  for tab in [first, second] {
+    expect ["D", "E", "F"].map(it => note_at(tab, it) else "")
+      == ["Starts on 0", "Starts on 3", "Starts on 2"]
+  }
 }
 
 // Each leaves A blank, as it was saved, so the notes alone don't show that anything was done.
@@ -346,6 +387,20 @@ test "a save that's damaged while this tab has no room is set aside too" {
     and tab.stored(:local, "{storage_key}.unread") == "nonsense"
 }
 
+test "a damaged save blanks just its own level, with no message" {
+  tab = open_tab("/")
+  fill(tab, "A", 1)
+  tab.click("Hard")
+  fill(tab, "A", 2)
+  tab.store(:local, "{storage_key}-hard", "nonsense")
+  tab.reload()
+  expect chosen(tab) == "Market, Hard, No. 1" and not tab.is_visible(role(:alert))
+  expect tab.count(css(".map [aria-description=Unknown]")) == 6
+  tab.click("Normal")
+  expect note_at(tab, "A") == "Starts on 1"
+  expect tab.stored(:local, "{storage_key}-hard.unread") == "nonsense"
+}
+
 test "play goes on when the storage is damaged or full" {
   tab = open_tab("/")
   tab.store(:local, storage_key, "nonsense")
@@ -375,4 +430,27 @@ test "notes from before there were levels are Normal's, and so is a link with an
   fill(tab, "B", 5)
   tab.visit("/?district=market&puzzle=1")
   expect note_at(tab, "A") == "Starts on 1"
+}
+
+// No. 2 has a time for each junction, No. 3 has one for them all, and No. 4 was erased.
+const saved_with_times = `{"folders":[{"id":{"district":"village","number":2},"notes":[{"filled":2},{},{"crossed_out":[0,5]},{}],"times":[1700000000000,null,1700000001000,null]},`
+  + `{"id":{"district":"village","number":3},"notes":[{"filled":1},{"filled":1},{},{}],"times":[1700000002000]},`
+  + `{"id":{"district":"village","number":4},"notes":[],"times":[1700000003000]}]}`
+
+const saved_again =
+  `{"folders":[{"id":{"district":"village","number":4},"notes":[],"times":[1700000003000]},`
+    + `{"id":{"district":"village","number":3},"notes":[{"filled":1,"crossed_out":[]},{"filled":1,"crossed_out":[]},{"crossed_out":[]},{"crossed_out":[]}],"times":[1700000002000]},`
+    + `{"id":{"district":"village","number":2},"notes":[{"filled":2,"crossed_out":[]},{"crossed_out":[]},{"crossed_out":[0,5]},{"crossed_out":[]}],"times":[1700000000000,null,1700000001000,null]}]}`
+
+test "each way of saving the times is read, and saved again as it was" {
+  tab = open_tab("/")
+  tab.store(:local, storage_key, saved_with_times)
+  tab.visit("/")
+  expect chosen(tab) == "Old Town, Normal, No. 4"
+  expect tab.count(css(".map [aria-description=Unknown]")) == 4
+  tab.click(role(:button, "Previous number"))
+  expect top_row(tab) == ["Starts on 1", "Starts on 1", "Unknown"]
+  tab.click(role(:button, "Previous number"))
+  expect top_row(tab) == ["Starts on 2", "Unknown", "Starts on 1, 2, 3 or 4"]
+  expect tab.stored(:local, storage_key) == saved_again
 }

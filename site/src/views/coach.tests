@@ -1,5 +1,5 @@
 import test_tabs { BrowserTab, css, open_tab }
-import ../helpers { cross_out, cross_out_at_selected, fill, note_at }
+import ../helpers { cross_out, cross_out_at_selected, fill, note_at, pick }
 
 with test_tabs
 
@@ -36,6 +36,33 @@ test "a mistake is pointed out first" {
   expect advice(tab) == "You’ve crossed out a beat at D that no trip rules out."
   tab.click("Clear the junction")
   expect note_at(tab, "D") == "Unknown"
+}
+
+test "taking back an answer that was left by crossings-out clears the junction, in one step" {
+  tab = open_tab("/")
+  cross_out(tab, "D", [0, 1, 2, 3, 5])
+  tab.click("Hint")
+  expect advice(tab) == "Rosa’s trip rules out your 4 at D."
+  tab.click("Take it back")
+  expect note_at(tab, "D") == "Unknown"
+  tab.click("Undo")
+  expect note_at(tab, "D") == "Starts on 4" and tab.count(css(".cross[aria-pressed=true]")) == 5
+}
+
+test "a hint about a wrong crossing-out selects its junction, and no trip" {
+  tab = open_tab("/")
+  pick(tab, "Yara")
+  cross_out(tab, "B", [4])
+  tab.click("Junction F")
+  tab.click("Hint")
+  expect advice(tab) == "You’ve crossed out a beat at B that no trip rules out."
+  expect tab.texts(css(".keypad h2")) == ["Junction B"] and tab.is_visible("Yara’s trip")
+}
+
+test "a hint stays when there's nothing to undo or redo" {
+  tab = open_tab("/")
+  for key in ["h", "ctrl+z", "ctrl+shift+z"] { tab.press(key) }
+  expect tab.is_visible("Fill in 0") and tab.stored_keys(:local).is_empty()
 }
 
 test "a hint stays while it's followed by hand, and goes when other notes change" {

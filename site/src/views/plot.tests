@@ -97,6 +97,29 @@ test "a press on a blank strip turns it green from that time" {
   expect tab.texts(css(".keypad h2")) == ["Junction C"]
 }
 
+fn click_strip_of_a(tab: BrowserTab, time: F64, is_right_button: Bool = false) {
+  (x, y) = Ruler(tab, rosas_axes).place(time, 2.0)
+  tab.point_at(css("#diagram"), x, y)
+  if is_right_button { return tab.right_click(css("#diagram")) }
+  tab.pointer_down()
+  tab.pointer_up()
+}
+
+// A page test has no middle button, so test/middle_button.mjs tries that.
+test "only the left button writes on a strip, and a click on one that has its beat just selects it" {
+  tab = open_tab("/")
+  tab.click("Junction F")
+  click_strip_of_a(tab, 4.0, is_right_button: true)
+  expect note_at(tab, "A") == "Unknown" and tab.texts(css(".keypad h2")) == ["Junction F"]
+  click_strip_of_a(tab, 4.0)
+  expect note_at(tab, "A") == "Starts on 1"
+  tab.click("Junction F")
+  click_strip_of_a(tab, 8.0)
+  expect note_at(tab, "A") == "Starts on 1" and tab.texts(css(".keypad h2")) == ["Junction A"]
+  tab.click("Undo")
+  expect note_at(tab, "A") == "Unknown"
+}
+
 test "a strip slides with the pointer, and is written down when it's let go" {
   tab = open_uma()
   fill(tab, "E", 1)

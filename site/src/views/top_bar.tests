@@ -14,6 +14,17 @@ test "the arrows and the next puzzle keep the level, and the last Hard puzzle le
   expect chosen(tab) == "Old Town, Hard, No. 1"
 }
 
+test "the numbers begin at 1 and go round, and leaving a puzzle keeps its notes but ends its Undo" {
+  tab = open_tab("/")
+  expect tab.is_disabled("Previous number")
+  fill(tab, "A", 1)
+  for label in ["Next number", "Previous number"] { tab.click(role(:button, label)) }
+  expect note_at(tab, "A") == "Starts on 1" and tab.is_disabled("Undo")
+  tab.visit("/?district=market&puzzle=999999")
+  tab.click(role(:button, "Next number"))
+  expect chosen(tab) == "Market, Normal, No. 1" and note_at(tab, "A") == "Starts on 1"
+}
+
 test "the levels are beside the districts, or just under them on a phone" {
   tab = open_tab("/?district=downtown&puzzle=999999&level=hard")
   tab.resize(each(320, 360, 768, 1280), 740)
