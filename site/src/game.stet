@@ -75,8 +75,7 @@ pub fn open_level(level: Level) {
   if level != @id.level { open(saves.current_shelf().latest_in(@id.district, level)) }
 }
 
-// Takes in what other tabs have saved on this puzzle. A tab that was frozen isn't told of that, and
-// a mark builds on the note that's showing, so whatever leads to a save has to begin with this.
+// Takes in what other tabs have saved on this puzzle.
 fn catch_up() {
   theirs = saves.current_shelf().notes(@id)
   if theirs != @notes { begin_from(theirs) }
@@ -99,68 +98,78 @@ pub fn try_out(at: Size, beat: Beat) { @trial = Trial { junction: at, beat } }
 
 pub fn end_trial() { @trial = none }
 
-pub fn write(mark: Mark) {
+// What the player can do that may change the notes.
+type Move = write(Mark) | show_solution | start_over | undo | redo | advance_hint
+
+pub fn write(mark: Mark) { play(:write(mark)) }
+
+pub fn show_solution() { play(:show_solution) }
+
+pub fn start_over() { play(:start_over) }
+
+pub fn step_back() { play(:undo) }
+
+pub fn step_forward() { play(:redo) }
+
+// Shows a hint, or follows the one that's showing.
+pub fn advance_hint() { play(:advance_hint) }
+
+// A move builds on the notes that are showing, and a tab that was frozen isn't told of other tabs'
+// saves, so this catches up first.
+fn play(move: Move) {
   catch_up()
-  lasting = if @hint is some(shown) and shown.outlasts(@junction, @notes[@junction], mark) {
-    @hint
-  } else {
-    none
+  keeps_hint = hint_outlasts(move)
+  written = carry_out(move) else return
+  if not keeps_hint { @hint = none }
+  @trial = none
+  saves.save(@id, @notes, written: written)
+}
+
+fn hint_outlasts(move: Move) -> Bool {
+  :write(mark) = move else return false
+  @hint is some(shown) and shown.outlasts(@junction, @notes[@junction], mark)
+}
+
+// Returns the junctions that the move counts at, or none if it wrote nothing.
+fn carry_out(move: Move) -> List<Size>? {
+  match move {
+    :write(mark) => {
+      at = @junction
+      @history.change(edit @notes, it => it[at].apply(mark))
+      [at]
+    }
+    :show_solution => {
+      solution = @puzzle.solution
+      @history.change(edit @notes, it => for at, start in solution { it[at].apply(:fill(start)) })
+      all_junctions()
+    }
+    :start_over => {
+      @history.change(edit @notes, it => it.fill(Note()))
+      @aside.clear()
+      all_junctions()
+    }
+    :undo | :redo => {
+      before = @notes
+      moved = if move == :undo { @history.undo(edit @notes) } else { @history.redo(edit @notes) }
+      if moved { all_junctions().filter(at => @notes[at] != before[at]) } else { none }
+    }
+    :advance_hint => if @hint is some(shown) {
+      turn_to(shown)
+      @history.change(edit @notes, it => shown.follow(edit it[shown.junction]))
+      [shown.junction]
+    } else {
+      show_hint()
+      none
+    }
   }
-
-  at = @junction
-  @history.change(edit @notes, it => it[at].apply(mark))
-  notes_changed([at])
-  @hint = lasting
-}
-
-pub fn show_solution() {
-  catch_up()
-  solution = @puzzle.solution
-  @history.change(edit @notes, it => for at, start in solution { it[at].apply(:fill(start)) })
-  notes_changed(all_junctions())
-}
-
-pub fn start_over() {
-  catch_up()
-  @history.change(edit @notes, it => it.fill(Note()))
-  @aside.clear()
-  notes_changed(all_junctions())
-}
-
-pub fn step_back() {
-  catch_up()
-  before = @notes
-  if @history.undo(edit @notes) { notes_changed(changed_from(before)) }
-}
-
-pub fn step_forward() {
-  catch_up()
-  before = @notes
-  if @history.redo(edit @notes) { notes_changed(changed_from(before)) }
 }
 
 fn all_junctions() -> List<Size> { List.filled_by(@notes.size, at => at) }
 
-fn changed_from(before: [Note]) -> List<Size> {
-  all_junctions().filter(at => @notes[at] != before[at])
-}
-
-fn notes_changed(junctions: [Size]) {
-  (@hint, @trial) = (none, none)
-  saves.save(@id, @notes, written: junctions)
-}
-
-// Shows a hint, or follows the one that's showing.
-pub fn advance_hint() {
-  catch_up()
-  if @hint.take() is some(shown) {
-    turn_to(shown)
-    @history.change(edit @notes, it => shown.follow(edit it[shown.junction]))
-    notes_changed([shown.junction])
-  } else if find(@puzzle, @notes) is some(found) {
-    turn_to(found)
-    @hint = found
-  }
+fn show_hint() {
+  found = find(@puzzle, @notes) else return
+  turn_to(found)
+  @hint = found
 }
 
 fn turn_to(shown: Hint) {
