@@ -1,7 +1,7 @@
 // The page's address, which always names the puzzle, so that it can be sent to a friend.
 import browser
 import router
-import ./rules/shelf { PuzzleId }
+import ./rules/puzzle_id { PuzzleId }
 
 // The puzzle that the address named when the page loaded. It's read once, before that's replaced.
 pub var linked_puzzle = read_link()

@@ -3,7 +3,7 @@ import random
 import test_tabs { css, open_tab, role }
 import ./helpers { chosen, fill, note_at }
 import ./rules/level { Level }
-import ./rules/shelf { PuzzleId, first_puzzle }
+import ./rules/puzzle_id { PuzzleId, first_puzzle }
 import ./rules/town { District }
 
 with test_tabs

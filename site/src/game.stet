@@ -6,7 +6,7 @@ import ./rules/hint { Hint, find }
 import ./rules/level { Level }
 import ./rules/note { Mark, Note, options_of }
 import ./rules/puzzle { Puzzle }
-import ./rules/shelf { PuzzleId }
+import ./rules/puzzle_id { PuzzleId }
 import ./rules/signal { Beat }
 import ./rules/town { District }
 import ./rules/verdict

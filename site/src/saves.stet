@@ -5,7 +5,8 @@ import storage
 import ./rules/drafts { Drafts }
 import ./rules/level { Level }
 import ./rules/note { Note }
-import ./rules/shelf { PuzzleId, Shelf }
+import ./rules/puzzle_id { PuzzleId }
+import ./rules/shelf { Shelf }
 
 // Hard has a key of its own. A tab that still runs the page from before there were levels would
 // take Hard's notes for Normal's, and save them as that.

@@ -1,7 +1,8 @@
 // What this tab has done since its last save that worked. Other tabs may have saved since then, so
 // it's kept apart, to be laid on top of whatever the browser has.
 import ./note { Note }
-import ./shelf { Entry, PuzzleId, Shelf, Time }
+import ./puzzle_id { PuzzleId }
+import ./shelf { Entry, Shelf, Time }
 
 // A note that isn't saved yet. `base` is the saved one that it's known to be later than.
 data Edit { note: Note, time: Time, base: Entry }

@@ -40,11 +40,6 @@ test "each level has its own notes, and its own puzzle that was only looked at" 
   expect shelf.folders.size == 3 and shelf.notes(first) == begun()
 }
 
-expect first.plus(-1).plus(1) == first
-expect PuzzleId.parse("village", "1", each("", "normal", "fiendish", "Hard")) == first
-expect PuzzleId.parse("village", "1", "hard") == first_hard
-expect PuzzleId.parse("village", each("0", "", "x", "1000000"), each("", "hard")) is none
-
 // Each number is near one end of the shelf, so that the steps often meet each other.
 type Number = Int where 1 <= it <= 4 or 99 <= it <= 103
 data Visit { is_village: Bool, number: Number, is_written_on: Bool }

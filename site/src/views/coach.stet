@@ -4,7 +4,7 @@ import widgets/dialog
 import ../game
 import ../hint_words
 import ../rules/hint { Hint }
-import ../rules/shelf { first_puzzle }
+import ../rules/puzzle_id { first_puzzle }
 
 pub view Coach() {
   live is_first_move = game.id == first_puzzle and game.is_blank and game.courier == 0
