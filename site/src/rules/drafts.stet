@@ -1,8 +1,9 @@
 // What this tab has done since its last save that worked. Other tabs may have saved since then, so
 // it's kept apart, to be laid on top of whatever the browser has.
+import ./folder { Entry, Time }
 import ./note { Note }
 import ./puzzle_id { PuzzleId }
-import ./shelf { Entry, Shelf, Time }
+import ./shelf { Shelf }
 
 // A note that isn't saved yet. `base` is the saved one that it's known to be later than.
 data Edit { note: Note, time: Time, base: Entry }
@@ -57,7 +58,9 @@ fn Drafts.edits_on(self, id: PuzzleId) -> List<Edit?> {
 
 fn Draft.is_empty(self) -> Bool { @edits.all(it => it is none) }
 
-// This forgets the unsaved notes that give way, so that they can't come back.
+// Puts each draft's puzzle on the shelf, in the order they were used, with the later of the unsaved
+// and the saved note at each junction. An unsaved note that gives way is forgotten, so that it
+// can't come back.
 pub fn Drafts.lay_on(edit self, edit shelf: Shelf, now: Time) {
   // What's saved on any other puzzle stays.
   claim every id: PuzzleId, notes: List<Note> {
@@ -67,8 +70,8 @@ pub fn Drafts.lay_on(edit self, edit shelf: Shelf, now: Time) {
   }
 
   for edit draft in @drafts {
-    entries = draft.merge(shelf.entries(draft.id), now)
-    shelf.put(draft.id, entries.map(it => it.note), times: entries.map(it => it.time))
+    merged = draft.merge(shelf.entries(draft.id), now)
+    shelf.put(draft.id, merged)
   }
 }
 

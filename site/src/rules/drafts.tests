@@ -1,4 +1,5 @@
 import ./level { Level }
+import ./shelf { dated, undated }
 import ./signal { Beat }
 
 type Few = Int where 1 <= it <= 2
@@ -57,7 +58,7 @@ test "each junction shows the last note written there, though the other tab save
         var notes = stored.notes(spot.id())
         notes[spot.junction] = new_note(turn)
         last_written[spot] = notes[spot.junction]
-        stored.put(spot.id(), notes)
+        stored.put(spot.id(), undated(notes))
       }
       :find_room => (stored, drafts) = (with_drafts(stored, edit drafts, turn), Drafts())
     }
@@ -131,7 +132,7 @@ const village = PuzzleId { district: :village, number: 1 }
 fn beat_after_save_at(time: Time?, now: Time) -> Beat? {
   var drafts = Drafts(), stored = Shelf()
   drafts.put(stored, village, List.filled(4, filled(1)), [0], 100)
-  stored.put(village, List.filled(4, filled(2)), times: List.filled(4, time))
+  stored.put(village, dated(List.filled(4, filled(2)), time))
   with_drafts(stored, edit drafts, now).notes(village)[0].answer()
 }
 
@@ -152,7 +153,7 @@ test "a saved note from the future can be written over" {
 test "a note that gave way doesn't come back when an older page erases the puzzle" {
   var browser = Browser {}
   browser.write(0, village, [0], filled(1))
-  browser.stored.put(village, List.filled(4, filled(2)))
+  browser.stored.put(village, undated(List.filled(4, filled(2))))
   expect browser.shown(0).notes(village)[0] == filled(2)
   browser.stored = Shelf()
   expect browser.shown(0).notes(village)[0] == Note()
