@@ -33,17 +33,25 @@ pub helper strip_drag(chart: Chart) {
   }
 
   pub fn release(event: PointerEvent) {
-    if presses.is_stray() { return cancel() }
-    if @grip?.pointer != event.id { return select_label(event) }
+    if presses.is_stray() {
+      cancel()
+    } else if @grip?.pointer == event.id {
+      finish_slide()
+    } else if event.button == 0 and event.x < left_margin {
+      select_label(event.y)
+    }
+  }
+
+  fn finish_slide() {
     @grip = none
     trial = game.trial else return
     game.select_junction(trial.junction)
     game.write(:fill(trial.beat))
   }
 
-  fn select_label(event: PointerEvent) {
-    if event.button != 0 or event.x >= left_margin { return }
-    game.select_junction(game.trip.stops[chart.stop_at(event.y) else return].junction)
+  // The junctions' letters are in the left margin, where a press takes no grip.
+  fn select_label(y: F64) {
+    game.select_junction(game.trip.stops[chart.stop_at(y) else return].junction)
   }
 
   pub fn cancel() {
