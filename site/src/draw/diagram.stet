@@ -80,13 +80,7 @@ fn draw_strip(pen: Pen, chart: Chart, distance: Int, stop: Stop, starts: [Beat])
 
 fn draw_stop_label(pen: Pen, chart: Chart, distance: Int, stop: Stop, is_selected: Bool) {
   center = Point(label_x, chart.at(chart.first_time, distance).y)
-  pen.disc(center, 13.0, if is_selected { colors.ink } else { colors.night })
-  pen.text(
-    names.junction(stop.junction),
-    center,
-    15.0,
-    if is_selected { colors.night } else { colors.ink },
-  )
+  pen.badge(names.junction(stop.junction), center, 13.0, is_selected)
   street = if stop.street == :east_west { "EW" } else { "NS" }
   pen.text(street, center.moved(26.0, 0.0), 10.0, colors.dim)
 }

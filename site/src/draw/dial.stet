@@ -25,9 +25,7 @@ pub fn draw(pen: Pen, center: Point, name: Str, starts: [Beat], is_selected: Boo
 }
 
 pub fn draw_name(pen: Pen, center: Point, name: Str, is_selected: Bool) {
-  corner = center.moved(-radius - 2.0, -radius - 2.0)
-  pen.disc(corner, 12.0, if is_selected { colors.ink } else { colors.night })
-  pen.text(name, corner, 15.0, if is_selected { colors.night } else { colors.ink })
+  pen.badge(name, center.moved(-radius - 2.0, -radius - 2.0), 12.0, is_selected)
 }
 
 fn draw_open_beats(pen: Pen, center: Point, starts: [Beat]) {

@@ -48,18 +48,10 @@ pub fn Pen.disc(self, center: Point, radius: F64, color: Str) {
   @fill(color)
 }
 
-// `from` and `to` are in turns, clockwise from the top.
-pub fn Pen.ring(
-  self,
-  center: Point,
-  radius: F64,
-  color: Str,
-  width: F64,
-  from: F64 = 0.0,
-  to: F64 = 1.0,
-) {
+// It goes once round from the top. Where it starts shows in how its edge is smoothed.
+pub fn Pen.ring(self, center: Point, radius: F64, color: Str, width: F64) {
   @context.begin_path()
-  @context.arc(center.x, center.y, radius, (from - 0.25) * tau, (to - 0.25) * tau)
+  @context.arc(center.x, center.y, radius, -0.25 * tau, 0.75 * tau)
   @stroke(color, width)
 }
 
@@ -75,6 +67,12 @@ pub fn Pen.text(self, words: Str, center: Point, size: F64, color: Str, weight: 
   @set_font(size, weight)
   @context.fill_style = color
   @context.fill_text(words, center.x, center.y + size * 0.06)
+}
+
+// A junction's letter on a disc, which is light if that junction is selected.
+pub fn Pen.badge(self, letter: Str, center: Point, radius: F64, is_selected: Bool) {
+  @disc(center, radius, if is_selected { colors.ink } else { colors.night })
+  @text(letter, center, 15.0, if is_selected { colors.night } else { colors.ink })
 }
 
 // Dark words on a colored pill.

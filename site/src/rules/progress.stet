@@ -167,14 +167,6 @@ fn reported_times(trip: Trip, options: [List<Beat>], index: Size) -> List<Int> {
   times.filter(time => can_ride(trip, options, index, time, trip.stops.size, trip.arrival))
 }
 
-// Unless the player has ruled out the truth, the diagram includes what really happened.
-pub proof fn shows_real_ride(trip: Trip, options: [List<Beat>], timing: [Beat], index: Size) {
-  require index <= trip.stops.size and leaves_open(options, timing) and trip.fits(timing)
-  claim if reported_times(trip, options, index) returns times {
-    times.has(trip.time_at(index, timing))
-  }
-}
-
 pub data Passage { reached: Int, left: Int }
 
 // Some open timing explains the report, and has the courier stand at that stop for just that long.

@@ -48,17 +48,13 @@ view Report(index: Size, trip: Trip, verdict: Verdict) {
 
   // Only these marks are shown by a report that's aside.
   live has_news = verdict is :telling | :clash(_)
-  live small_label = if @has_news {
-    "{names.courier(index)}, set aside, {mark_label(verdict)}"
-  } else {
-    "{names.courier(index)}, set aside"
-  }
+  live news = if @has_news { ", {mark_label(verdict)}" } else { "" }
 
   <button
     class="plain report"
     class.aside={@is_aside}
     id="report-{index}"
-    aria-label={if @is_aside { @small_label } else { none }}
+    aria-label={if @is_aside { "{names.courier(index)}, set aside{@news}" } else { none }}
     aria-pressed={index == game.courier}
     style.--courier={colors.courier(index)}
     on.click={game.select_courier(index)}
