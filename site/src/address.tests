@@ -87,7 +87,7 @@ fn link_to(id: PuzzleId) -> Text {
   "/?district={id.district.name}&puzzle={id.number}{if id.level == :hard { "&level=hard" } else { "" }}"
 }
 
-type Way = link | link_in_new_tab | district_button | level_button | next_number | mark
+type Way = link | link_in_new_tab | district_button | level_button | next_number | write
 
 test "however each puzzle is reached, the last one is remembered, and the last of each series" {
   set_time_limit(3m)
@@ -113,7 +113,7 @@ test "however each puzzle is reached, the last one is remembered, and the last o
         tab.click(role(:button, "Next number"))
         last = PuzzleId { ..last, number: last.number + 1 }
       }
-      :mark => tab.press("1")
+      :write => tab.press("1")
     }
 
     numbers[(last.district, last.level)] = last.number

@@ -4,7 +4,7 @@ import ./address { address_bar }
 import ./rules/deduce { supposing }
 import ./rules/hint { Hint, find }
 import ./rules/level { Level }
-import ./rules/note { Mark, Note, options_of }
+import ./rules/note { Change, Note, options_of }
 import ./rules/puzzle { Puzzle }
 import ./rules/puzzle_id { PuzzleId }
 import ./rules/signal { Beat }
@@ -99,9 +99,9 @@ pub fn try_out(at: Size, beat: Beat) { @trial = Trial { junction: at, beat } }
 pub fn end_trial() { @trial = none }
 
 // What the player can do that may change the notes.
-type Move = write(Mark) | show_solution | start_over | undo | redo | advance_hint
+type Move = write(Change) | show_solution | start_over | undo | redo | advance_hint
 
-pub fn write(mark: Mark) { play(:write(mark)) }
+pub fn write(change: Change) { play(:write(change)) }
 
 pub fn show_solution() { play(:show_solution) }
 
@@ -126,16 +126,16 @@ fn play(move: Move) {
 }
 
 fn hint_outlasts(move: Move) -> Bool {
-  :write(mark) = move else return false
-  @hint is some(shown) and shown.outlasts(@junction, @notes[@junction], mark)
+  :write(change) = move else return false
+  @hint is some(shown) and shown.outlasts(@junction, @notes[@junction], change)
 }
 
 // Returns the junctions that the move counts at, or none if it wrote nothing.
 fn carry_out(move: Move) -> List<Size>? {
   match move {
-    :write(mark) => {
+    :write(change) => {
       at = @junction
-      @history.change(edit @notes, it => it[at].apply(mark))
+      @history.change(edit @notes, it => it[at].apply(change))
       [at]
     }
     :show_solution => {

@@ -2,13 +2,13 @@
 import browser
 import widgets/shortcuts { Command, Listener }
 import ./game
-import ./rules/note { Mark }
+import ./rules/note { Change }
 import ./rules/rota { Direction }
 import ./rules/signal { Beat, all_beats }
 import ./rules/town { Spot }
 
 pub type Deed =
-  | write(Mark)
+  | write(Change)
   | toggle_crossing
   | move(east: Int, south: Int)
   | turn_report(Direction)
@@ -85,7 +85,7 @@ pub fn press(event: KeyEvent) {
   // A second press undoes the first, or follows a hint, so holding the key mustn't count as one.
   if event.repeat and deed is :write(_) | :toggle_aside | :hint { return }
   match deed {
-    :write(mark) => game.write(mark)
+    :write(change) => game.write(change)
     :toggle_crossing => {}
     :move(east, south) => move(east, south)
     :turn_report(direction) => turn_report(direction)

@@ -75,7 +75,7 @@ const saved_elsewhere = """
   """
 
 // A tab that's frozen, or in the back/forward cache, isn't told of another's saves.
-test "a mark keeps the notes that were saved while the tab wasn't listening" {
+test "a change keeps the notes that were saved while the tab wasn't listening" {
   tab = open_tab("/")
   tab.store(:local, storage_key, saved_elsewhere, is_heard: false)
   fill(tab, "A", 1)
@@ -150,7 +150,7 @@ test "saving recovers once there's room, though another tab has saved meanwhile"
   expect note_at(other, "A") == "Starts on 2"
 }
 
-test "a spell with no room at both levels has one notice, and one mark then saves both" {
+test "a spell with no room at both levels has one notice, and one change then saves both" {
   tab = open_tab("/")
   tab.set_storage_full(true)
   fill(tab, "A", 1)
@@ -185,7 +185,7 @@ test "tabs share their notes on a Hard puzzle, and not with a tab on the Normal 
 test "a tab from before there were levels can neither see Hard's notes nor erase them" {
   tab = open_tab("/")
   fill(tab, "A", 1)
-  before = tab.stored(:local, storage_key) else panic("a mark is saved")
+  before = tab.stored(:local, storage_key) else panic("a change is saved")
   tab.click("Hard")
   fill(tab, "A", 2)
   expect tab.stored(:local, storage_key) == before and not before.contains("level")
@@ -200,7 +200,7 @@ const puzzles: List<Text> = [
   "/?district=village&puzzle=1",
 ]
 
-// A tab plays with no room, another saves, and the first goes on to make one more mark.
+// A tab plays with no room, another saves, and the first goes on to make one more change.
 data Outage { before: List<Move>, after: List<Move> = [] }
 
 const outages: List<Outage> = [
@@ -237,7 +237,7 @@ fn notes_after(outage: Outage, elsewhere: Str, is_full: Bool) -> List<Text?> {
   found
 }
 
-test "once there's room, one mark leaves all the notes as if there had always been room" {
+test "once there's room, one change leaves all the notes as if there had always been room" {
   set_time_limit(3m)
   (outage, elsewhere) = (each(outages), each(puzzles))
   expect notes_after(outage, elsewhere, true) == notes_after(outage, elsewhere, false)
@@ -362,7 +362,7 @@ test "any way of blanking a junction beats an earlier note there, and loses to a
     == [if is_blanked_last { "Unknown" } else { "Starts on 1" }, "Unknown", "Starts on 5"]
 }
 
-test "damaged notes are set aside, and not written over, even after a failed save" {
+test "damaged notes are kept under another key, and not written over, even after a failed save" {
   tab = open_tab("/")
   tab.store(:local, storage_key, "nonsense")
   tab.reload()
@@ -375,7 +375,7 @@ test "damaged notes are set aside, and not written over, even after a failed sav
     and tab.stored(:local, "{storage_key}.unread") == "nonsense"
 }
 
-test "a save that's damaged while this tab has no room is set aside too" {
+test "a save that's damaged while this tab has no room is kept too" {
   tab = open_tab("/")
   tab.set_storage_full(true)
   fill(tab, "A", 1)

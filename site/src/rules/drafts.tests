@@ -4,7 +4,7 @@ import ./signal { Beat }
 
 type Few = Int where 1 <= it <= 2
 data Spot { is_village: Bool, level: Level, number: Few, junction: Few }
-type Step = mark(Spot, Beat?) | look(Spot) | mark_elsewhere(Spot) | find_room
+type Step = write(Spot, Beat?) | look(Spot) | write_elsewhere(Spot) | find_room
 type Steps = List<Step> where it.size <= 31
 
 fn Spot.id(self) -> PuzzleId {
@@ -43,18 +43,18 @@ test "each junction shows the last note written there, though the other tab save
   var stored = Shelf(), drafts = Drafts(), last_written = Map<Spot, Note>()
   for turn, step in steps {
     match step {
-      :mark(spot, _) | :look(spot) => {
+      :write(spot, _) | :look(spot) => {
         var notes = with_drafts(stored, edit drafts, turn).notes(spot.id())
-        if step is :mark(_, beat) {
+        if step is :write(_, beat) {
           notes[spot.junction] = filled(beat)
           last_written[spot] = filled(beat)
         }
 
-        written: List<Size> = if step is :mark(..) { [spot.junction] } else { [] }
+        written: List<Size> = if step is :write(..) { [spot.junction] } else { [] }
         drafts.put(stored, spot.id(), notes, written, turn)
         expect with_drafts(stored, edit drafts, turn).latest() == spot.id()
       }
-      :mark_elsewhere(spot) => {
+      :write_elsewhere(spot) => {
         var notes = stored.notes(spot.id())
         notes[spot.junction] = new_note(turn)
         last_written[spot] = notes[spot.junction]

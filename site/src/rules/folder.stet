@@ -66,7 +66,7 @@ pub spec fn Folder.covers_its_district(self) -> Bool {
 }
 
 pub fn is_blank(notes: [Note]) -> Bool {
-  // Blank notes get thrown away, so a single mark anywhere has to count.
+  // Blank notes get thrown away, so a single beat that's filled in or crossed out has to count.
   claim result == every note in notes {
     every beat: Beat { note.allows(beat) }
   }

@@ -2,7 +2,7 @@
 // it.
 import ./deduce { is_ruled_out, is_spent, is_stuck, leaves_open, rules_out, tries }
 import ./honesty { are_notes_on, is_evident_from, is_exact_deduction, is_honest, keeps_right_notes }
-import ./note { Mark, Note, options_of }
+import ./note { Change, Note, options_of }
 import ./progress { Passage, passages }
 import ./puzzle { Puzzle, spells_out }
 import ./signal { Beat, all_beats }
@@ -72,14 +72,14 @@ pub fn Hint.follow(self, edit note: Note) {
   }
 }
 
-// Whether a mark follows part of the hint, and leaves more of it to do.
-pub fn Hint.outlasts(self, junction: Size, note: Note, mark: Mark) -> Bool {
+// Whether a change follows part of the hint, and leaves more of it to do.
+pub fn Hint.outlasts(self, junction: Size, note: Note, change: Change) -> Bool {
   claim if result {
-    junction == @junction and mark is :toggle_cross(beat) and @rejects(beat)
+    junction == @junction and change is :toggle_cross(beat) and @rejects(beat)
   }
 
   :deduce(deduction) = @advice else return false
-  :toggle_cross(crossed) = mark else return false
+  :toggle_cross(crossed) = change else return false
   pending = deduction.ruled_out.filter(beat => not note.is_crossed_out(beat))
   junction == @junction and pending.has(crossed) and pending.size > 1
 }
@@ -114,7 +114,7 @@ fn correct(puzzle: Puzzle, options: [List<Beat>], junction: Size) -> Advice {
 
   [beat] = options[junction] else return :restore
 
-  // The player's other mistakes are set aside, so that the hint doesn't rest on them.
+  // The player's other mistakes are ignored, so that the hint doesn't rest on them.
   sound: List<List<Beat>> = indexes(options.size)
     .map(at => if options[at].has(puzzle.solution[at]) { options[at] } else { all_beats })
   proof right_notes_are_the_evidence(puzzle, options, sound, junction, beat)

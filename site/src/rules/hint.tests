@@ -9,11 +9,11 @@ test "from any notes, following the hints solves the puzzle" (
   district: District,
   number: u16,
   level: Level,
-  scribbles: List<(Small, Mark)>,
+  scribbles: List<(Small, Change)>,
 ) {
   puzzle = Puzzle(district, number, level: level)
   var notes = List.filled(district.junction_count(), Note())
-  for (at, mark) in scribbles { notes[at % notes.size].apply(mark) }
+  for (at, change) in scribbles { notes[at % notes.size].apply(change) }
   var hints = 0
   while find(puzzle, notes) is some(hint) {
     expect_honest(hint, puzzle, notes)

@@ -8,7 +8,8 @@ pub type Note { filled: Beat? = none, crossed_out: List<Beat> = [] }
 
 pub Note is Json
 
-pub type Mark = fill(Beat) | toggle_fill(Beat) | toggle_cross(Beat) | clear
+// What the player can do to a note.
+pub type Change = fill(Beat) | toggle_fill(Beat) | toggle_cross(Beat) | clear
 
 pub fn Note.new() -> Note { Note {} }
 
@@ -51,10 +52,10 @@ pub fn Note.can_cross_out(self, beat: Beat) -> Bool {
   all_beats.any(other => other != beat and not @crossed_out.has(other))
 }
 
-pub fn Note.apply(edit self, mark: Mark) {
-  claim if mark is :fill(beat) { @answer() == beat }
+pub fn Note.apply(edit self, change: Change) {
+  claim if change is :fill(beat) { @answer() == beat }
 
-  match mark {
+  match change {
     :toggle_fill(beat) if @filled == beat => @filled = none
     :fill(beat) | :toggle_fill(beat) => @filled = beat
     :toggle_cross(beat) if @is_crossed_out(beat) => @crossed_out.retain(other => other != beat)
