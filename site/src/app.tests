@@ -1,5 +1,6 @@
 import test_tabs { css, open_tab, wait }
-import ./helpers { note_at, show_solution }
+import ./draw/colors
+import ./helpers { color_at, note_at, show_solution }
 import ./ruler { Ruler, rosas_axes }
 
 with test_tabs
@@ -17,6 +18,18 @@ test "the first move that the page suggests is right" {
   tab.pointer_down()
   tab.pointer_up()
   expect note_at(tab, "A") == "Starts on 1" and not tab.has_text(css("#advice"), "Rosa")
+}
+
+test "the first move in README.md goes as it says" {
+  tab = open_tab("/?district=market&puzzle=1")
+  expect tab.texts(css(".itinerary"))
+    == ["Left the jazz club at 1, reached the bakery at 5. I lost one beat at A."]
+  tab.click("Start on 1")
+  tab.hover(css("h1"))
+  expect note_at(tab, "A") == "Starts on 1" and tab.is_visible("Rosa’s trip is still possible.")
+  strip = [1.5, 2.5, 4.5, 6.5, 7.5].map(time => Ruler(tab, rosas_axes).place(time, 2.0))
+  expect strip.map(((x, y)) => color_at(tab, "#diagram", x, y))
+    == [colors.red, colors.red, colors.green, colors.green, colors.red]
 }
 
 test "the largest district fits a phone, and the selected report stays in sight" {
